@@ -1,0 +1,59 @@
+// The people who may be seated at Table Nine.
+
+pub table Sister | first_name: Str {
+  augusta        | "Augusta"
+  vivienne       | "Vivienne"
+}
+
+pub fn Sister.other(self) -> Sister {
+  if self == :augusta { :vivienne } else { :augusta }
+}
+
+pub table Guest | first_name: Str | title: Str       | habit: Str {
+  otto          | "Otto"          | "Uncle Otto"     | "has never reached the end of a sentence"
+  lucian        | "Lucian"        | "Cousin Lucian"  | "was an ambassador, and drops the worst word"
+  pip           | "Pip"           | "little Pip"     | "is six, and says how people look"
+  ida           | "Ida"           | "Great-Aunt Ida" | "has left her hearing aid in the taxi"
+  dolores       | "Dolores"       | "Cousin Dolores" | "always knows a little more than was said"
+  felix         | "Felix"         | "Cousin Felix"   | "writes romances, and can't leave work at home"
+  ambrose       | "Ambrose"       | "Canon Ambrose"  | "hears either pardon or repentance in everything"
+  prudence      | "Prudence"      | "Miss Prudence"  | "is a court stenographer, and has brought her pad"
+  juno          | "Juno"          | "young Juno"     | "is fifteen, and misses the start of everything"
+  barnaby       | "Barnaby"       | "Cousin Barnaby" | "has had nothing since lunch"
+}
+
+pub type Person = aunt(Sister) | guest(Guest)
+
+// The name that stands for this person on the command line.
+pub fn Person.name(self) -> Str {
+  match self {
+    :aunt(sister) => sister.name
+    :guest(guest) => guest.name
+  }
+}
+
+pub fn Person.from_name(name: Str) -> Person? {
+  lower = name.lower_ascii()
+  if Sister.from_name(lower) is some(sister) { return :aunt(sister) }
+  :guest(try Guest.from_name(lower))
+}
+
+// Lists everyone who can be seated, a line each.
+pub fn guest_list() -> Text {
+  var list = ""
+  for sister in Sister.all {
+    list.add("{sister.name.pad_end(10)}Aunt {sister.first_name} ")
+    list.add("is not speaking to {sister.other().first_name}\n")
+  }
+
+  for guest in Guest.all {
+    list.add("{guest.name.pad_end(10)}{guest.title} {guest.habit}\n")
+  }
+
+  list
+}
+
+test "everyone is found by name" (person: Person) {
+  expect Person.from_name(person.name()) == person
+  expect Person.from_name(person.name().upper_ascii()) == person
+}

@@ -1,0 +1,36 @@
+// The command: reads a seating order, and prints what comes of it.
+import cli
+import io
+import system
+import ./cast
+import ./seating { Seating }
+
+// Writes to the bride about the dinner that she missed, at the table of her two feuding aunts.
+data Options {
+  names: List<Text>,  // the seating order, clockwise; with none, the program risks one
+  seed: Int?,         // the same seed and seating give the same evening
+  guests: Bool,       // list who can be seated, and stop
+}
+
+Options is cli.Cli { names as "NAME" }
+
+fn run(options: Options) {
+  if options.guests { return io.write_stdout(cast.guest_list()) }
+
+  seed = options.seed else Random.below(1_000_000)
+  plan = if options.names.is_empty() { Seating.risk(seed) } else { Seating.parse(options.names) }
+  io.write_stdout("{plan.names()}\n")
+}
+
+fn main() -> u8 {
+  options = cli.read<Options>("kindly") catch e { return cli.report(e) }
+  run(options) catch e {
+    return match e {
+      seating.SeatingError(problem) =>
+        io.report(2, "kindly: {system.unquoted_line(problem.message())}")
+      io.Error(problem) => io.report(1, "kindly: {problem}")
+    }
+  }
+
+  0
+}

@@ -1,0 +1,26 @@
+// These tests run the real main on a simulated machine.
+import server/scenarios { CommandResult, run_command }
+
+fn with_tool(scene: fn()) { scenarios.run(main, autostart: false, scene) }
+
+fn refusal(message: Str) -> CommandResult {
+  CommandResult { exit_code: 2, stderr: "kindly: {message}\n" }
+}
+
+test "a seating is taken from the command line, or risked" with scenarios {
+  with_tool(() => {
+    expect run_command("otto pip").stdout.contains("augusta otto vivienne pip")
+    expect run_command("--seed 4").stdout.contains(Seating.risk(4).names())
+    expect run_command("--guests").stdout.lines().size == 12
+  })
+}
+
+test "a seating that can't be laid is explained" with scenarios {
+  with_tool(() => {
+    expect run_command("otto bob")
+      == refusal("nobody called \"bob\" was invited (--guests lists who was)")
+    expect run_command("pip pip") == refusal("pip can't sit in two chairs")
+    expect run_command("pip augusta")
+      == refusal("seat both augusta and vivienne, or neither to have them face each other")
+  })
+}

@@ -1,0 +1,87 @@
+// Who sits where at the round table. The two aunts divide it into two sides.
+import random
+import ./cast { Guest, Person, Sister }
+
+// The window side is on Augusta's left, and the band's is on Vivienne's.
+pub type Side = window | band
+
+// Both sides are listed from Augusta's elbow to Vivienne's.
+pub type Seating { pub readonly window: List<Guest>, pub readonly band: List<Guest> }
+
+pub type SeatingError = unknown(Text) | seated_twice(Person) | one_aunt
+
+pub fn SeatingError.message(self) -> Text {
+  match self {
+    :unknown(name) => "nobody called \"{name}\" was invited (--guests lists who was)"
+    :seated_twice(person) => "{person.name()} can't sit in two chairs"
+    :one_aunt => "seat both augusta and vivienne, or neither to have them face each other"
+  }
+}
+
+fn person_named(name: Str) -> Person { Person.from_name(name) else fail SeatingError.unknown(name) }
+
+fn guests_among(people: [Person]) -> List<Guest> {
+  people.filter_map(person => if person is :guest(guest) { guest } else { none })
+}
+
+// Seats the guests clockwise from Augusta, with Vivienne after the first `window_count`.
+fn split(guests: [Guest], window_count: Int) -> Seating {
+  Seating { window: copy guests[..window_count], band: guests[window_count..].reversed() }
+}
+
+// Seats people clockwise, from any chair. If the aunts are left out, they face each other.
+pub fn Seating.of(people: [Person]) -> Seating {
+  for at, person in people {
+    if people[..at].has(person) { fail SeatingError.seated_twice(person) }
+  }
+
+  match (people.find(:aunt(:augusta)), people.find(:aunt(:vivienne))) {
+    (none, none) => split(guests_among(people), people.size.ceil_div(2))
+    (some(augusta), some(vivienne)) => split(
+      guests_among(people[augusta..]) + guests_among(people[..augusta]),
+      (vivienne - augusta).floor_mod(people.size) - 1,
+    )
+    else => fail SeatingError.one_aunt
+  }
+}
+
+pub fn Seating.parse(names: [Text]) -> Seating { Seating.of(names.map(name => person_named(name))) }
+
+// No dinner is complete without these three. Five of the others join them.
+const regulars: List<Guest> = [:otto, :lucian, :pip]
+
+pub fn Seating.risk(seed: Int) -> Seating {
+  var rng = random.new(seed)
+  var guests = regulars + rng.sample(Guest.all.filter(guest => not regulars.has(guest)), 5)
+  rng.shuffle(edit guests)
+  split(guests, 4)
+}
+
+// Everyone at the table, clockwise from Augusta.
+pub fn Seating.clockwise(self) -> List<Person> {
+  var people: List<Person> = [:aunt(:augusta)]
+  for guest in @window { people.push(:guest(guest)) }
+  people.push(:aunt(:vivienne))
+  for guest in reverse @band { people.push(:guest(guest)) }
+  people
+}
+
+// The seating as it's written on the command line.
+pub fn Seating.names(self) -> Text { @clockwise().map(person => person.name()).join(" ") }
+
+pub fn Seating.side(self, side: Side) -> [Guest] {
+  match side {
+    :window => @window
+    :band => @band
+  }
+}
+
+// The guests who pass on what `sender` says along one side, starting at her elbow.
+pub fn Seating.route(self, side: Side, sender: Sister) -> List<Guest> {
+  claim result.size == @side(side).size
+  claim every at, guest in result {
+    guest == @side(side)[if sender == :augusta { at } else { result.size - 1 - at }]
+  }
+
+  if sender == :augusta { copy @side(side) } else { @side(side).reversed() }
+}
