@@ -1,0 +1,27 @@
+const jab = Remark { topic: :piano, tone: :jab, look: :tearful }
+
+test "a remark is said in one voice and relayed in another" {
+  expect jab.words()
+    == "Tell her I hope she enjoyed her grubby profit on the old piano, and I still know my half of the duet."
+  expect jab.message().words()
+    == "She says she hopes you enjoyed your grubby profit on the old piano, and she still knows her half of the duet."
+}
+
+test "additions follow in the order that they were made" {
+  message = Message {
+    ..jab.message(),
+    is_misheard: true,
+    gist: :inquiry,
+    ending: none,
+    additions: [:rumor(:hat), :request(:cheese)],
+  }
+
+  expect message.words()
+    == "She asked about the old soprano, and she thinks that hat is brave. And she'd like your fig, if you've finished."
+  expect message.warmth() == -2
+}
+
+test "no placeholder is ever left in the words" (message: Message, remark: Remark) {
+  expect not message.words().contains("%")
+  expect not remark.words().contains("%")
+}
