@@ -4,9 +4,12 @@ part history_augusta, history_vivienne
 import ./cast { Sister }
 
 // `misheard` is what the subject sounds like to Great-Aunt Ida.
-pub table Topic | holder: Sister | subject: Str       | misheard: Str {
-  jasmine       | :augusta       | "Mother's jasmine" | "Mother's jazzman"
-  piano         | :vivienne      | "the old piano"    | "the old soprano"
+pub table Topic | holder: Sister | subject: Str               | misheard: Str {
+  jasmine       | :augusta       | "Mother's jasmine"         | "Mother's jazzman"
+  morris        | :augusta       | "Father's Morris"          | "Father's florist"
+  postcard      | :augusta       | "the postcard from Lisbon" | "the coastguard from Lisbon"
+  trifle        | :augusta       | "the Christmas trifle"     | "the Christmas rifle"
+  piano         | :vivienne      | "the old piano"            | "the old soprano"
 }
 
 // The sister who holds a grievance raises it with a jab or an overture. The rest are replies.
@@ -36,6 +39,9 @@ pub data Grievance {
 pub fn Topic.grievance(self) -> Grievance {
   match self {
     :jasmine => jasmine()
+    :morris => morris()
+    :postcard => postcard()
+    :trifle => trifle()
     :piano => piano()
   }
 }

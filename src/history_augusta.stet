@@ -57,3 +57,208 @@ fn jasmine() -> Grievance {
     },
   }
 }
+
+fn morris() -> Grievance {
+  Grievance {
+    story: """
+      Your grandfather's Morris went off the end of the slipway on Regatta Day, with Vivienne at the
+      wheel. Augusta, who was nineteen, told him she had been driving it herself, and has been
+      waiting to be thanked ever since.
+      """,
+    is_raw: false,
+    jab: Line {
+      words: words(
+        "I still remember her criminal handling of %",
+        "she still remembers your criminal handling of %",
+      ),
+      worst: "criminal",
+      ending: barbed("and so does the harbourmaster", "and so does the harbourmaster"),
+    },
+    overture: Line {
+      words: words(
+        "I have never laughed as I did at her idiotic face when % went down",
+        "she has never laughed as she did at your idiotic face when % went down",
+      ),
+      worst: "idiotic",
+      ending: tender("and I would take the blame again", "and she would take the blame again"),
+    },
+    retort: Line {
+      words: words(
+        "she has always been such a tedious saint over %",
+        "you have always been such a tedious saint over %",
+      ),
+      worst: "tedious",
+      ending: barbed("and nobody asked her to lie", "and nobody asked you to lie"),
+    },
+    guarded: Line {
+      words: words(
+        "she has a morbid memory for things like %",
+        "you have a morbid memory for things like %",
+      ),
+      worst: "morbid",
+      milder: "good",
+      ending: tender("but I did notice who got no supper", "but she did notice who got no supper"),
+    },
+    thaw: Line {
+      words: words(
+        "she was a sanctimonious brick about %",
+        "you were a sanctimonious brick about %",
+      ),
+      worst: "sanctimonious",
+      ending: tender(
+        "and I ought to have said so at the time",
+        "and she ought to have said so at the time",
+      ),
+    },
+    puzzled: Line {
+      words: words(
+        "she is drunk if she thinks I ever went near %",
+        "you are drunk if you think she ever went near %",
+      ),
+      worst: "drunk",
+      milder: "mistaken",
+      ending: barbed("and Father would be appalled", "and Father would be appalled"),
+    },
+  }
+}
+
+fn postcard() -> Grievance {
+  Grievance {
+    story: """
+      All through your grandmother's last winter Augusta did the nights, and Vivienne was on tour.
+      She sent one postcard. It had a tram on it, and said that the weather was mixed.
+      """,
+    is_raw: true,
+    jab: Line {
+      words: words(
+        "I still have %, and every one of her nine heartless words",
+        "she still has %, and every one of your nine heartless words",
+      ),
+      worst: "heartless",
+      ending: tender(
+        "and it was a very long winter on my own",
+        "and it was a very long winter on her own",
+      ),
+    },
+    overture: Line {
+      words: words(
+        "Mother kept % by the bed, with her illiterate scrawl showing",
+        "Mother kept % by the bed, with your illiterate scrawl showing",
+      ),
+      worst: "illiterate",
+      ending: tender("and I read it to her every night", "and she read it to her every night"),
+    },
+    retort: Line {
+      words: words(
+        "% was more than her bossy bulletins deserved",
+        "% was more than your bossy bulletins deserved",
+      ),
+      worst: "bossy",
+      ending: barbed(
+        "and she liked having Mother to herself",
+        "and you liked having Mother to yourself",
+      ),
+    },
+    guarded: Line {
+      words: words(
+        "% was the best I could do, and she may spare me her sermons",
+        "% was the best she could do, and you may spare her your sermons",
+      ),
+      worst: "sermons",
+      milder: "thanks",
+      ending: tender(
+        "and I got as far as the station twice",
+        "and she got as far as the station twice",
+      ),
+    },
+    thaw: Line {
+      words: words(
+        "she was loathsomely brave, and deserved better than %",
+        "you were loathsomely brave, and deserved better than %",
+      ),
+      worst: "loathsomely",
+      ending: tender(
+        "and I was too frightened to come home",
+        "and she was too frightened to come home",
+      ),
+    },
+    puzzled: Line {
+      words: words(
+        "she has a filthy mind, and % was only a friend",
+        "you have a filthy mind, and % was only a friend",
+      ),
+      worst: "filthy",
+      milder: "lively",
+      ending: tender(
+        "and I am touched that she kept track",
+        "and she is touched that you kept track",
+      ),
+    },
+  }
+}
+
+fn trifle() -> Grievance {
+  Grievance {
+    story: """
+      The trifle was your great-grandmother's, and was never written down until Vivienne gave it to
+      a magazine, as "Vivienne's Naughty Noel". She had changed the sherry. It won a prize.
+      """,
+    is_raw: false,
+    jab: Line {
+      words: words("she is famous for stealing %", "you are famous for stealing %"),
+      worst: "stealing",
+      ending: barbed("and it has never once set", "and it has never once set"),
+    },
+    overture: Line {
+      words: words(
+        "I tried % her barbarous way, and it was rather good",
+        "she tried % your barbarous way, and it was rather good",
+      ),
+      worst: "barbarous",
+      ending: barbed(
+        "though anything would be, with that much rum",
+        "though anything would be, with that much rum",
+      ),
+    },
+    retort: Line {
+      words: words(
+        "% was never the same after she got her stingy hands on it",
+        "% was never the same after you got your stingy hands on it",
+      ),
+      worst: "stingy",
+      ending: barbed(
+        "and Father used to give his to the dog",
+        "and Father used to give his to the dog",
+      ),
+    },
+    guarded: Line {
+      words: words(
+        "% comes out well enough without her tyrannical supervision",
+        "% comes out well enough without your tyrannical supervision",
+      ),
+      worst: "tyrannical",
+      ending: tender("but it is a lot to eat by oneself", "but it is a lot to eat by oneself"),
+    },
+    thaw: Line {
+      words: words(
+        "nobody does % as well as she does, the old bat",
+        "nobody does % as well as you do, you old bat",
+      ),
+      worst: "bat",
+      milder: "dear",
+      ending: tender(
+        "and I only wanted to be good at something of hers",
+        "and she only wanted to be good at something of yours",
+      ),
+    },
+    puzzled: Line {
+      words: words(
+        "she is the last maniac I would trust with %",
+        "you are the last maniac she would trust with %",
+      ),
+      worst: "maniac",
+      milder: "person",
+      ending: barbed("and I am moving my chair", "and she is moving her chair"),
+    },
+  }
+}
