@@ -10,6 +10,9 @@ pub table Topic | holder: Sister | subject: Str               | misheard: Str {
   postcard      | :augusta       | "the postcard from Lisbon" | "the coastguard from Lisbon"
   trifle        | :augusta       | "the Christmas trifle"     | "the Christmas rifle"
   piano         | :vivienne      | "the old piano"            | "the old soprano"
+  sailor        | :vivienne      | "the Danish sailor"        | "the Danish tailor"
+  matinee       | :vivienne      | "the Harrogate matinee"    | "the Harrogate manatee"
+  locket        | :vivienne      | "Granny's locket"          | "Granny's rocket"
 }
 
 // The sister who holds a grievance raises it with a jab or an overture. The rest are replies.
@@ -43,6 +46,9 @@ pub fn Topic.grievance(self) -> Grievance {
     :postcard => postcard()
     :trifle => trifle()
     :piano => piano()
+    :sailor => sailor()
+    :matinee => matinee()
+    :locket => locket()
   }
 }
 

@@ -69,3 +69,217 @@ fn piano() -> Grievance {
     },
   }
 }
+
+fn sailor() -> Grievance {
+  Grievance {
+    story: """
+      His name was Anders. He came to the house one Sunday with a ring, Augusta answered the door,
+      and he sailed on the Monday. What passed on the step has never been established.
+      """,
+    is_raw: true,
+    jab: Line {
+      words: words(
+        "I have not forgotten her poisonous little chat with %",
+        "she has not forgotten your poisonous little chat with %",
+      ),
+      worst: "poisonous",
+      ending: barbed(
+        "and nobody ever came to the door for her",
+        "and nobody ever came to the door for you",
+      ),
+    },
+    overture: Line {
+      words: words(
+        "she may have been revoltingly right about %",
+        "you may have been revoltingly right about %",
+      ),
+      worst: "revoltingly",
+      ending: tender(
+        "and I know who sat up with me afterwards",
+        "and she knows who sat up with her afterwards",
+      ),
+    },
+    retort: Line {
+      words: words(
+        "% was too much for a silly girl like her",
+        "% was too much for a silly girl like you",
+      ),
+      worst: "silly",
+      milder: "young",
+      ending: tender(
+        "and he had a wife in Aarhus, and I couldn't bear to say",
+        "and he had a wife in Aarhus, and she couldn't bear to say",
+      ),
+    },
+    guarded: Line {
+      words: words(
+        "I had my reasons about %, whatever her overheated imagination says",
+        "she had her reasons about %, whatever your overheated imagination says",
+      ),
+      worst: "overheated",
+      ending: barbed("and he had very small eyes", "and he had very small eyes"),
+    },
+    thaw: Line {
+      words: words(
+        "% was not good enough for her, ninny though she was",
+        "% was not good enough for you, ninny though you were",
+      ),
+      worst: "ninny",
+      milder: "young",
+      ending: tender("and nobody ever has been", "and nobody ever has been"),
+    },
+    puzzled: Line {
+      words: words(
+        "she is raving, and % only ever did my hems",
+        "you are raving, and % only ever did her hems",
+      ),
+      worst: "raving",
+      milder: "misinformed",
+      ending: barbed("and hers could do with it", "and yours could do with it"),
+    },
+  }
+}
+
+fn matinee() -> Grievance {
+  Grievance {
+    story: """
+      Vivienne understudied for six years and went on once, at a Wednesday matinee in Harrogate. She
+      had sent Augusta a ticket for the front row. After the interval it was the only empty seat in
+      the house.
+      """,
+    is_raw: false,
+    jab: Line {
+      words: words(
+        "I did notice her cowardly exit from %",
+        "she did notice your cowardly exit from %",
+      ),
+      worst: "cowardly",
+      ending: tender(
+        "and I played the whole second act to her coat",
+        "and she played the whole second act to your coat",
+      ),
+    },
+    overture: Line {
+      words: words(
+        "it was something that she dragged her dreary self to % at all",
+        "it was something that you dragged your dreary self to % at all",
+      ),
+      worst: "dreary",
+      milder: "dear",
+      ending: tender(
+        "and hers was the only face I looked for",
+        "and yours was the only face she looked for",
+      ),
+    },
+    retort: Line {
+      words: words(
+        "her bellowing in % could be heard perfectly well from the street",
+        "your bellowing in % could be heard perfectly well from the street",
+      ),
+      worst: "bellowing",
+      milder: "voice",
+      ending: barbed("and the maid was better", "and the maid was better"),
+    },
+    guarded: Line {
+      words: words(
+        "I saw quite enough of her capering in % to form a view",
+        "she saw quite enough of your capering in % to form a view",
+      ),
+      worst: "capering",
+      milder: "work",
+      ending: tender("and I have still got the programme", "and she has still got the programme"),
+    },
+    thaw: Line {
+      words: words("she was disgustingly good in %", "you were disgustingly good in %"),
+      worst: "disgustingly",
+      ending: tender(
+        "and I only left because I couldn't stop crying",
+        "and she only left because she couldn't stop crying",
+      ),
+    },
+    puzzled: Line {
+      words: words(
+        "I cannot think why she is blithering about %",
+        "she cannot think why you are blithering about %",
+      ),
+      worst: "blithering",
+      milder: "asking",
+      ending: tender(
+        "unless she means that nice day at the zoo",
+        "unless you mean that nice day at the zoo",
+      ),
+    },
+  }
+}
+
+fn locket() -> Grievance {
+  Grievance {
+    story: """
+      The locket was promised to Vivienne and left to Augusta, by an old lady who enjoyed that sort
+      of thing. Augusta wears it on all occasions when Vivienne is likely to be present. Nobody has
+      ever seen it open.
+      """,
+    is_raw: false,
+    jab: Line {
+      words: words(
+        "% looks very striking on her scraggy neck",
+        "% looks very striking on your scraggy neck",
+      ),
+      worst: "scraggy",
+      ending: barbed(
+        "and it was clever of her to visit so often at the end",
+        "and it was clever of you to visit so often at the end",
+      ),
+    },
+    overture: Line {
+      words: words("% does suit her, in a funereal way", "% does suit you, in a funereal way"),
+      worst: "funereal",
+      milder: "quiet",
+      ending: barbed(
+        "though it would have suited me better",
+        "though it would have suited her better",
+      ),
+    },
+    retort: Line {
+      words: words(
+        "she would have pawned % within the week",
+        "you would have pawned % within the week",
+      ),
+      worst: "pawned",
+      milder: "polished",
+      ending: barbed("and Granny said so too", "and Granny said so too"),
+    },
+    guarded: Line {
+      words: words("% is safe from her magpie attentions", "% is safe from your magpie attentions"),
+      worst: "magpie",
+      milder: "kind",
+      ending: tender(
+        "and she might ask whose picture is in it",
+        "and you might ask whose picture is in it",
+      ),
+    },
+    thaw: Line {
+      words: words(
+        "she may borrow % for her gaudy evenings out",
+        "you may borrow % for your gaudy evenings out",
+      ),
+      worst: "gaudy",
+      ending: tender(
+        "and she will find herself inside, aged four",
+        "and you will find yourself inside, aged four",
+      ),
+    },
+    puzzled: Line {
+      words: words(
+        "she is cracked, and Granny had no more to do with % than I had",
+        "you are cracked, and Granny had no more to do with % than she had",
+      ),
+      worst: "cracked",
+      milder: "tired",
+      ending: tender(
+        "though the old lady would have loved a go",
+        "though the old lady would have loved a go",
+      ),
+    },
+  }
+}
