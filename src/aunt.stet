@@ -1,0 +1,116 @@
+// An aunt's mind. All that she feels and says follows from the mood that she came in and the
+// messages that have reached her. She's never handed a journey, or her sister's own remark.
+import random
+import ./cast { Sister }
+import ./history { Tone, Topic }
+import ./message { Look, Message, Remark }
+
+// `pride` is how much kindness has to reach her before she's ready to make peace.
+pub table Temper | pride: Int? {
+  mellow         | 3
+  prickly        | 7
+  granite        | none
+}
+
+pub type Feeling = wounded | stung | unmoved | touched | melted | baffled
+pub type Stance = cold | wavering | ready
+
+// `doubts` is true if the message had an endearment that she didn't believe.
+pub data Reaction { feeling: Feeling, warmth: Int, doubts: Bool }
+
+pub type Aunt {
+  pub readonly sister: Sister,
+  pub readonly temper: Temper,
+  pub readonly grievances: List<Topic>,  // in the order that she means to raise them
+  pub readonly heard: List<Message> = [],
+}
+
+pub fn Aunt.new(sister: Sister, edit rng: random.Rng) -> Aunt {
+  var grievances = Topic.all.filter(topic => topic.holder == sister)
+  rng.shuffle(edit grievances)
+  temper: Temper = match rng.below(10) {
+    0 => :granite
+    1..=4 => :prickly
+    else => :mellow
+  }
+
+  Aunt { sister, temper, grievances }
+}
+
+pub fn Aunt.hear(edit self, message: Message) {
+  claim self == Aunt { ..old self, heard: old @heard + [message] }
+
+  @heard.push(message)
+}
+
+fn endearment_warmth(message: Message) -> Int {
+  message.additions.sum(addition => if addition is :endearment(_) { addition.warmth() } else { 0 })
+}
+
+table feeling_of(warmth: Int) -> Feeling {
+  ..=-4   => :wounded
+  -3..=-1 => :stung
+  0..=1   => :unmoved
+  2..=4   => :touched
+  else    => :melted
+}
+
+// How she took the message at `at`. She believes only the first endearment of the evening.
+pub fn Aunt.reaction(self, at: Size) -> Reaction {
+  require at < @heard.size
+
+  message = @heard[at]
+  flattery = endearment_warmth(message)
+  doubts = flattery > 0 and @heard[..at].any(earlier => endearment_warmth(earlier) > 0)
+  warmth = message.warmth() - if doubts { flattery } else { 0 }
+  Reaction {
+    feeling: if message.is_misheard { :baffled } else { feeling_of(warmth) },
+    warmth,
+    doubts,
+  }
+}
+
+pub fn Aunt.last_reaction(self) -> Reaction { @reaction(@heard.size - 1) }
+
+// The sum of the evening so far.
+pub fn Aunt.warmth(self) -> Int {
+  var total = 0
+  for at in 0..@heard.size { total += @reaction(at).warmth }
+  total
+}
+
+pub fn Aunt.stance(self) -> Stance {
+  claim if @temper == :granite { result != :ready }
+  claim if result == :ready { @warmth() > 0 }
+
+  warmth = @warmth()
+  if @temper.pride is some(pride) and warmth >= pride { return :ready }
+  if warmth >= 0 { :wavering } else { :cold }
+}
+
+// Raises her next grievance. She hears one message a course, and opens every other course.
+pub fn Aunt.open(self) -> Remark {
+  topic = @grievances[@heard.size / 2]
+  if @stance() == :ready { return Remark { topic, tone: :overture, look: :hopeful } }
+  Remark { topic, tone: :jab, look: if topic.grievance().is_raw { :tearful } else { :smug } }
+}
+
+table answer_to(feeling: Feeling, is_forgiven: Bool) -> (Tone, Look) {
+  :baffled                       | _     => (:puzzled, :giggling)
+  :wounded or :stung or :unmoved | true  => (:indignant, :furious)
+  :wounded                       | false => (:retort, :shaken)
+  :stung                         | false => (:retort, :flushed)
+  :unmoved                       | false => (:guarded, :peeking)
+  :touched                       | _     => (:thaw, :smiling)
+  :melted                        | _     => (:thaw, :tearful)
+}
+
+// Answers the last message that reached her, on its subject as she heard it.
+pub fn Aunt.reply(self) -> Remark {
+  require not @heard.is_empty()
+  claim result.message().subject() == @heard[@heard.size - 1].subject()
+
+  message = @heard[@heard.size - 1]
+  (tone, look) = answer_to(@last_reaction().feeling, message.gist == :pardon)
+  Remark { topic: message.topic, is_misheard: message.is_misheard, tone, look }
+}
