@@ -37,8 +37,15 @@ pub fn Aunt.new(sister: Sister, edit rng: random.Rng) -> Aunt {
   Aunt { sister, temper, grievances }
 }
 
+// Whether all that has changed in her is that she has heard this message.
+pub spec fn only_heard(before: Aunt, after: Aunt, message: Message) -> Bool {
+  after.heard == before.heard + [message]
+    and (after.sister, after.temper, after.grievances)
+      == (before.sister, before.temper, before.grievances)
+}
+
 pub fn Aunt.hear(edit self, message: Message) {
-  claim self == Aunt { ..old self, heard: old @heard + [message] }
+  claim only_heard(old self, self, message)
 
   @heard.push(message)
 }

@@ -85,3 +85,30 @@ pub fn Seating.route(self, side: Side, sender: Sister) -> List<Guest> {
 
   if sender == :augusta { copy @side(side) } else { @side(side).reversed() }
 }
+
+pub fn Side.other(self) -> Side {
+  if self == :window { :band } else { :window }
+}
+
+pub fn Seating.guest_count(self) -> Int { @window.size + @band.size }
+
+// An aunt turns to her left, unless there's nobody left on that side.
+pub fn Seating.side_for(self, sender: Sister) -> Side {
+  claim if @guest_count() > 0 { not @side(result).is_empty() }
+
+  left: Side = if sender == :augusta { :window } else { :band }
+  if @side(left).is_empty() { left.other() } else { left }
+}
+
+// Empties the chair of the guest at `at` on one side. Everyone else stays where they are.
+pub fn Seating.excuse(edit self, side: Side, at: Size) -> Guest {
+  require at < @side(side).size
+  claim result == (old self).side(side)[at]
+  claim @side(side) == (old self).side(side)[..at] + (old self).side(side)[at + 1..]
+  claim @side(side.other()) == (old self).side(side.other())
+
+  match side {
+    :window => @window.remove(at)
+    :band => @band.remove(at)
+  }
+}

@@ -1,0 +1,117 @@
+// The dinner, course by course: a remark, its reply, and then some of the messengers go to dance.
+import random
+import ./aunt { Aunt, Reaction, only_heard }
+import ./cast { Guest, Sister }
+import ./menu { Course }
+import ./relay { Journey, Scene }
+import ./seating { Seating, Side }
+
+// One message, from its sender's lips to her sister's reaction.
+pub data Delivery { sender: Sister, journey: Journey, reaction: Reaction }
+
+pub data Exchange {
+  course: Course,
+  seated: Seating,  // those who hadn't yet gone to dance
+  side: Side,
+  remark: Delivery,
+  reply: Delivery,
+  dancers: List<Guest>,  // those who left afterwards
+}
+
+pub type Evening {
+  pub readonly seating: Seating,
+  pub readonly exchanges: List<Exchange>,
+  pub readonly first: Aunt,  // the one who began it, as she was at the end
+  pub readonly second: Aunt,
+}
+
+// Whether just the guests on `route` carried this message, in that order.
+spec fn went_by(delivery: Delivery, route: [Guest]) -> Bool {
+  delivery.journey.hops.size == route.size
+    and every at, hop in delivery.journey.hops { hop.guest == route[at] }
+}
+
+fn send(scene: Scene, route: [Guest], edit listener: Aunt) -> Delivery {
+  claim went_by(result, route) and result.journey.scene == scene
+  claim only_heard(old listener, listener, result.journey.delivered())
+  claim result.reaction == listener.last_reaction()
+
+  journey = relay.carry(scene, route)
+  listener.hear(journey.delivered())
+  Delivery { sender: listener.sister.other(), journey, reaction: listener.last_reaction() }
+}
+
+// Those who have just carried two messages are the ones who escape. They go at a rate that empties
+// their side the last time that it's needed. The band picks chairs, whoever is in them.
+fn dance(
+  edit seated: Seating,
+  side: Side,
+  courses_left: Size,
+  edit rng: random.Rng,
+) -> List<Guest> {
+  require not seated.side(side).is_empty()
+  claim seated.guest_count() < old seated.guest_count()
+
+  is_only_side = seated.side(side.other()).is_empty()
+  turns = 1 + if is_only_side { courses_left } else { courses_left / 2 }
+  count = max(1, (seated.side(side).size + turns / 2) / turns)
+  var dancers = List<Guest>()
+  for _ in 0..count {
+    dancers.push(seated.excuse(side, rng.below(seated.side(side).size)))
+  }
+
+  dancers
+}
+
+// Luck is drawn in the same way whoever sits where. So two seatings can be compared on one seed.
+pub fn Evening.play(seating: Seating, seed: Int) -> Evening {
+  var rng = random.stream(seed, 1)
+  opener = Sister.all[rng.below(2)]
+  var first = Aunt.new(opener, edit rng), second = Aunt.new(opener.other(), edit rng)
+  first_whim = rng.below(1000)
+
+  var seated = seating, exchanges = List<Exchange>()
+  for number, course in Course.all {
+    if seated.guest_count() == 0 { break }
+    whim = first_whim + 2 * number
+    var exchange = if number % 2 == 0 {
+      converse(edit first, edit second, seated, course, whim)
+    } else {
+      converse(edit second, edit first, seated, course, whim)
+    }
+
+    exchange.dancers = dance(edit seated, exchange.side, Course.all.size - 1 - number, edit rng)
+    exchanges.push(exchange)
+  }
+
+  Evening { seating, exchanges, first, second }
+}
+
+// The reply goes back the way that the remark came.
+fn converse(
+  edit speaker: Aunt,
+  edit listener: Aunt,
+  seated: Seating,
+  course: Course,
+  whim: Size,
+) -> Exchange {
+  claim result.seated == seated
+  claim went_by(result.remark, seated.route(result.side, speaker.sister))
+  claim went_by(result.reply, seated.route(result.side, listener.sister))
+  claim result.remark.journey.scene.remark == (old speaker).open()
+  claim result.reply.journey.scene.remark == listener.reply()
+  claim only_heard(old listener, listener, result.remark.journey.delivered())
+  claim only_heard(old speaker, speaker, result.reply.journey.delivered())
+
+  side = seated.side_for(speaker.sister)
+  outward = seated.route(side, speaker.sister)
+  homeward = seated.route(side, listener.sister)
+  remark = send(Scene { remark: speaker.open(), course, whim }, outward, edit listener)
+  reply = send(Scene { remark: listener.reply(), course, whim: whim + 1 }, homeward, edit speaker)
+  Exchange { course, seated, side, remark, reply, dancers: [] }
+}
+
+// Every message of the evening, in the order that they were sent.
+pub fn Evening.deliveries(self) -> List<Delivery> {
+  @exchanges.flat_map(exchange => [exchange.remark, exchange.reply])
+}

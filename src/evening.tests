@@ -1,0 +1,59 @@
+import ./cast { Person }
+import ./tables { GuestCount, any_seating }
+
+// Walks round the table from one aunt to the other, past the chairs of those who are away.
+fn walk(circle: [Person], from: Sister, step: Int, away: [Guest]) -> List<Guest> {
+  var at = circle.find(:aunt(from)) else panic("she's seated")
+  var met = List<Guest>()
+  loop {
+    at = (at + step).floor_mod(circle.size)
+    :guest(guest) = circle[at] else return met
+    if not away.has(guest) { met.push(guest) }
+  }
+}
+
+fn carriers(delivery: Delivery) -> List<Guest> { delivery.journey.hops.map(hop => hop.guest) }
+
+test "messages go by those who are still seated, until nobody is" (seed: Int, count: GuestCount) {
+  seating = any_seating(seed, count)
+  circle = seating.clockwise()
+  var away = List<Guest>()
+  for exchange in Evening.play(seating, seed).exchanges {
+    left = walk(circle, exchange.remark.sender, 1, away)
+    route = if left.is_empty() { walk(circle, exchange.remark.sender, -1, away) } else { left }
+    expect not route.is_empty()
+    expect carriers(exchange.remark) == route
+    expect carriers(exchange.reply) == route.reversed()
+    expect exchange.reply.sender == exchange.remark.sender.other()
+
+    // Someone leaves after every course, and nobody leaves without having carried something.
+    expect not exchange.dancers.is_empty()
+    expect exchange.dancers.all(dancer => route.has(dancer))
+    away.extend(exchange.dancers)
+  }
+
+  expect away.size == count and Set.of(away).size == count
+}
+
+test "the chain at a table of eight shortens to one" (seed: Int) {
+  exchanges = Evening.play(Seating.risk(seed), seed).exchanges
+  expect exchanges.map(exchange => exchange.remark.journey.hops.size) == [4, 4, 3, 2, 1]
+}
+
+test "told only what arrived, an aunt says it all again" (seed: Int, count: GuestCount) {
+  evening = Evening.play(any_seating(seed, count), seed)
+
+  // A table with no guests gives the two aunts as they were before anything was said.
+  untold = Evening.play(any_seating(seed, 0), seed)
+  var aunt = each(untold.first, untold.second)
+  for at, delivery in evening.deliveries() {
+    if delivery.sender == aunt.sister {
+      expect delivery.journey.scene.remark == if at % 2 == 0 { aunt.open() } else { aunt.reply() }
+    } else {
+      aunt.hear(delivery.journey.delivered())
+      expect delivery.reaction == aunt.last_reaction()
+    }
+  }
+
+  expect aunt == evening.first or aunt == evening.second
+}
