@@ -12,6 +12,9 @@ pub table Temper | pride: Int? {
   granite        | none
 }
 
+// After sixty years, either of them can take this much hurt without going cold.
+const tolerance = 3
+
 pub type Feeling = wounded | stung | unmoved | touched | melted | baffled
 pub type Stance = cold | wavering | ready
 
@@ -92,7 +95,7 @@ pub fn Aunt.stance(self) -> Stance {
 
   warmth = @warmth()
   if @temper.pride is some(pride) and warmth >= pride { return :ready }
-  if warmth >= 0 { :wavering } else { :cold }
+  if warmth >= -tolerance { :wavering } else { :cold }
 }
 
 // Raises her next grievance. She hears one message a course, and opens every other course.

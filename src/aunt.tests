@@ -14,7 +14,7 @@ test "her reply suits what she heard" {
   expect reply_to(about_jasmine(:blunt(:jab))) == :retort
   expect reply_to(about_jasmine(:inquiry)) == :guarded
   expect reply_to(about_jasmine(:inquiry, [:look(:tearful)])) == :thaw
-  expect reply_to(about_jasmine(:apology, [:rumor(:hat)])) == :retort
+  expect reply_to(about_jasmine(:inquiry, [:rumor(:hat)])) == :retort
   expect reply_to(about_jasmine(:pardon)) == :indignant
 }
 

@@ -2,6 +2,7 @@
 import random
 import ./aunt { Aunt, Reaction, only_heard }
 import ./cast { Guest, Sister }
+import ./finale { Finale }
 import ./menu { Course }
 import ./relay { Journey, Scene }
 import ./seating { Seating, Side }
@@ -23,6 +24,7 @@ pub type Evening {
   pub readonly exchanges: List<Exchange>,
   pub readonly first: Aunt,  // the one who began it, as she was at the end
   pub readonly second: Aunt,
+  pub readonly finale: Finale,
 }
 
 // Whether just the guests on `route` carried this message, in that order.
@@ -51,6 +53,9 @@ fn dance(
 ) -> List<Guest> {
   require not seated.side(side).is_empty()
   claim seated.guest_count() < old seated.guest_count()
+  claim seated.side(side.other()) == (old seated).side(side.other())
+  claim if courses_left == 0 { seated.side(side).is_empty() }
+  claim if courses_left == 1 { seated.window.is_empty() or seated.band.is_empty() }
 
   is_only_side = seated.side(side.other()).is_empty()
   turns = 1 + if is_only_side { courses_left } else { courses_left / 2 }
@@ -72,6 +77,12 @@ pub fn Evening.play(seating: Seating, seed: Int) -> Evening {
 
   var seated = seating, exchanges = List<Exchange>()
   for number, course in Course.all {
+    invariant if number == Course.all.size - 1 {
+      seated.window.is_empty() or seated.band.is_empty()
+    }
+
+    invariant if number == Course.all.size { seated.guest_count() == 0 }
+
     if seated.guest_count() == 0 { break }
     whim = first_whim + 2 * number
     var exchange = if number % 2 == 0 {
@@ -84,7 +95,8 @@ pub fn Evening.play(seating: Seating, seed: Int) -> Evening {
     exchanges.push(exchange)
   }
 
-  Evening { seating, exchanges, first, second }
+  finale = Finale.between(first, second, seated)
+  Evening { seating, exchanges, first, second, finale }
 }
 
 // The reply goes back the way that the remark came.
@@ -95,7 +107,7 @@ fn converse(
   course: Course,
   whim: Size,
 ) -> Exchange {
-  claim result.seated == seated
+  claim result.seated == seated and result.side == seated.side_for(speaker.sister)
   claim went_by(result.remark, seated.route(result.side, speaker.sister))
   claim went_by(result.reply, seated.route(result.side, listener.sister))
   claim result.remark.journey.scene.remark == (old speaker).open()

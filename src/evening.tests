@@ -1,4 +1,5 @@
 import ./cast { Person }
+import ./finale { Answer, Outcome }
 import ./tables { GuestCount, any_seating }
 
 // Walks round the table from one aunt to the other, past the chairs of those who are away.
@@ -56,4 +57,16 @@ test "told only what arrived, an aunt says it all again" (seed: Int, count: Gues
   }
 
   expect aunt == evening.first or aunt == evening.second
+}
+
+fn outcome(seating: Seating, seed: Int) -> Outcome {
+  Evening.play(seating, seed).finale.answer.outcome
+}
+
+test "a risked seating can end in every way, and each outcome comes one time in five or more" {
+  answers = List.filled_by(600, seed => Evening.play(Seating.risk(seed), seed).finale.answer)
+  expect Answer.all.all(answer => answers.has(answer))
+  for kind in Outcome.all {
+    expect answers.count(answer => answer.outcome == kind) >= 120
+  }
 }

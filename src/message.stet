@@ -5,7 +5,7 @@ import ./menu { Course }
 // How the sender looked, in Pip's words.
 pub table Look | warmth: Int | words: Str {
   tearful      | 3           | "she's nearly crying"
-  smug         | -2          | "she looked really pleased with herself"
+  smug         | -1          | "she looked really pleased with herself"
   flushed      | -1          | "her neck's gone all blotchy"
   shaken       | 2           | "her hands are wobbling"
   peeking      | 1           | "she looks at you when you're not looking"
@@ -50,7 +50,7 @@ pub fn Addition.words(self) -> Text {
 pub fn Addition.warmth(self) -> Int {
   match self {
     :look(look) => look.warmth
-    :rumor(_) => -3
+    :rumor(_) => -2
     :endearment(_) => 3
     :request(_) => 1  // They always used to eat off each other's plates.
   }
@@ -121,7 +121,7 @@ pub fn Message.warmth(self) -> Int {
   // Nobody can be much hurt or much comforted by the wrong subject.
   var warmth = if @is_misheard { 0 } else { @gist.warmth() }
   if @closing() is some(ending) {
-    warmth += if ending.is_tender { 2 } else { -2 }
+    warmth += if ending.is_tender { 2 } else { -1 }
   }
 
   warmth + @additions.sum(addition => addition.warmth())

@@ -18,7 +18,7 @@ test "additions follow in the order that they were made" {
 
   expect message.words()
     == "She asked about the old soprano, and she thinks that hat is brave. And she'd like your fig, if you've finished."
-  expect message.warmth() == -2
+  expect message.warmth() == -1
 }
 
 test "no placeholder is ever left in the words" (message: Message, remark: Remark) {

@@ -1,0 +1,55 @@
+// What happens when there's nobody left to carry anything.
+import ./aunt { Aunt, Stance }
+import ./history { Topic }
+import ./seating { Seating }
+
+pub type Outcome = peace | truce | feud
+
+// The sister who began it goes back to her first grievance. To falter is to mean well, and have
+// the old insult come out anyway.
+pub type Opening = confession | falter | jab
+
+pub table Answer | outcome: Outcome {
+  truth          | :peace
+  translation    | :peace  // She softens the insult for herself.
+  cake           | :truce
+  small_talk     | :truce
+  other_cheek    | :truce
+  rebuff         | :feud
+  retort         | :feud
+}
+
+table opening_for(stance: Stance) -> Opening {
+  :ready    => :confession
+  :wavering => :falter
+  :cold     => :jab
+}
+
+table answer_to(opening: Opening, stance: Stance) -> Answer {
+  :confession     | :ready    => :truth
+  :confession     | :wavering => :cake
+  :confession     | :cold     => :rebuff
+  :falter         | :ready    => :translation
+  :falter         | :wavering => :small_talk
+  :jab            | :ready    => :other_cheek
+  :falter or :jab | _         => :retort
+}
+
+pub type Finale {
+  pub readonly topic: Topic,
+  pub readonly opening: Opening,
+  pub readonly answer: Answer,
+}
+
+pub fn Finale.between(first: Aunt, second: Aunt, seated: Seating) -> Finale {
+  // They would never do it while there was anybody to do it for them.
+  proved require seated.guest_count() == 0
+
+  // Peace has to be earned by what reached them, and can't be had from granite.
+  claim if result.answer.outcome == :peace {
+    first.stance() != :cold and second.warmth() > 0 and second.temper != :granite
+  }
+
+  opening = opening_for(first.stance())
+  Finale { topic: first.grievances[0], opening, answer: answer_to(opening, second.stance()) }
+}
