@@ -1,8 +1,10 @@
-// The command: reads a seating order, and prints what comes of it.
+// The command: reads a seating order, and prints the account of the dinner.
 import cli
 import io
 import system
 import ./cast
+import ./chronicle
+import ./evening { Evening }
 import ./seating { Seating }
 
 // Writes to the bride about the dinner that she missed, at the table of her two feuding aunts.
@@ -19,7 +21,7 @@ fn run(options: Options) {
 
   seed = options.seed else Random.below(1_000_000)
   plan = if options.names.is_empty() { Seating.risk(seed) } else { Seating.parse(options.names) }
-  io.write_stdout("{plan.names()}\n")
+  io.write_stdout(chronicle.letter(Evening.play(plan, seed), seed))
 }
 
 fn main() -> u8 {

@@ -9,8 +9,8 @@ fn refusal(message: Str) -> CommandResult {
 
 test "a seating is taken from the command line, or risked" with scenarios {
   with_tool(() => {
-    expect run_command("otto pip").stdout.contains("augusta otto vivienne pip")
-    expect run_command("--seed 4").stdout.contains(Seating.risk(4).names())
+    expect run_command("otto pip").stdout.contains("Augusta to Vivienne, sat\n\n    Uncle Otto")
+    expect run_command("--seed 4") == run_command("--seed 4 {Seating.risk(4).names()}")
     expect run_command("--guests").stdout.lines().size == 12
   })
 }

@@ -102,19 +102,23 @@ pub fn Message.words(self) -> Text {
     :apology => "She is heartily sorry about %"
   }
 
-  var tails = @additions.map(addition => "and {addition.words()}")
-  if @closing() is some(ending) { tails.insert(0, ending.words.relayed) }
-
-  var words = clause.replace("%", @subject())
-  for at, tail in tails {
-    // One tail can share the sentence. The rest need their own.
-    words.add(if at == 0 { ", {tail}" } else { ". {capitalized(tail)}" })
+  var words = clause.replace("%", @subject()), tail_count = 0
+  if @closing() is some(ending) {
+    words.add(", {ending.words.relayed}")
+    tail_count += 1
   }
 
+  for at, addition in @additions { words.add("{joint(tail_count + at)} {addition.words()}") }
   words + "."
 }
 
-pub fn capitalized(text: Str) -> Text { text[..1].upper_ascii() + text[1..] }
+// One tail can share the sentence. The rest need their own.
+table joint(earlier_tails: Int) -> Str {
+  0    => ", and"
+  1    => ". And"
+  2    => ". Also,"
+  else => ". Oh, and"
+}
 
 // How kind the message sounds to someone who believes all of it. Below zero, it hurts.
 pub fn Message.warmth(self) -> Int {

@@ -112,3 +112,7 @@ pub fn Seating.excuse(edit self, side: Side, at: Size) -> Guest {
     :band => @band.remove(at)
   }
 }
+
+pub fn Side.place(self) -> Str {
+  if self == :window { "the window side" } else { "the band side" }
+}

@@ -1,0 +1,152 @@
+// The letter to the bride, from her godmother at the next table.
+import ./asides { aside }
+import ./aunt { Aunt }
+import ./cast { Guest, Sister }
+import ./evening { Delivery, Evening, Exchange }
+import ./manners { manner, reception }
+import ./menu { Course }
+import ./pen { Pen, listed }
+import ./seating { Seating, Side }
+
+pub fn letter(evening: Evening, seed: Int) -> Text {
+  var pen = Pen.new(seed)
+  pen.paragraph("Dearest Nell,")
+  greet(edit pen, evening)
+  introduce(edit pen, evening.seating)
+  for exchange in evening.exchanges { tell_course(edit pen, exchange) }
+  pen.paragraph("Your loving godmother,")
+  pen.lines("Hester")
+  pen.page
+}
+
+fn greet(edit pen: Pen, evening: Evening) {
+  absence = pen.vary([
+    "You spent the whole of your own wedding dinner being photographed beside a horse",
+    "You spent the whole of your own wedding dinner upstairs, being sewn back into your dress",
+    "You spent the whole of your own wedding dinner stuck in the lift with your husband",
+  ])
+
+  pen.paragraph("""
+    {absence}, and so you missed Table Nine. I was at Table Ten, behind a fern, and missed nothing.
+    As you know, your Aunt Augusta and your Aunt Vivienne have not exchanged a word in eleven
+    years. This has never stopped either of them from having a great deal to say to the other.
+    """)
+  pen.paragraph("{entrance(evening.first)} {entrance(evening.second)}")
+}
+
+fn entrance(aunt: Aunt) -> Str {
+  match (aunt.sister, aunt.temper) {
+    (:augusta, :mellow) =>
+      "Augusta had wept in church, and was not yet fully dry, though she blamed the lilies."
+    (:augusta, :prickly) => "Augusta arrived in navy, like the headmistress she was, having found two misprints in the order of service."
+    (:augusta, :granite) => "Augusta had come in her funeral shoes, and I knew that whatever else she did tonight, she wouldn't bend."
+    (:vivienne, :mellow) => "Vivienne had caught a little of the confetti and two glasses of champagne, and was disposed to love somebody."
+    (:vivienne, :prickly) =>
+      "Vivienne made her entrance late, in feathers, and nobody had looked round."
+    (:vivienne, :granite) =>
+      "Vivienne had come as Lady Macbeth, and once she is in a part she stays in it till morning."
+  }
+}
+
+fn introduce(edit pen: Pen, seating: Seating) {
+  if seating.guest_count() == 0 {
+    return pen.paragraph("""
+      Somebody had given them a table to themselves. They got through five courses in perfect
+      silence, each looking about for someone to say something to the other through.
+      """)
+  }
+
+  introduce_side(edit pen, seating, :window, :augusta)
+  introduce_side(edit pen, seating, :band, :vivienne)
+  pen.paragraph(
+    "I give each message as it stood when it left each mouth, so that you'll know whom to thank."
+  )
+}
+
+fn introduce_side(edit pen: Pen, seating: Seating, side: Side, from: Sister) {
+  guests = seating.route(side, from)
+  if guests.is_empty() {
+    return pen.paragraph("""
+      On {side.place()} they were elbow to elbow. They dealt with this by turning their backs, and
+      sending everything the long way round.
+      """)
+  }
+
+  pen.paragraph("On {side.place()}, going from {from.first_name} to {from.other().first_name}, sat")
+  pen.gap()
+  for at, guest in guests {
+    stop = if at == guests.size - 1 { "." } else { ";" }
+    pen.lines("{guest.title}, who {guest.habit}{stop}", 4)
+  }
+}
+
+fn tell_course(edit pen: Pen, exchange: Exchange) {
+  pen.heading("The {exchange.course.name}")
+  setting = pen.vary(exchange.course.dishes())
+  pen.paragraph("{setting} {address(edit pen, exchange.remark, exchange.remark.sender.first_name)}")
+  pen.paragraph("({exchange.remark.journey.scene.remark.topic.grievance().story})")
+  tell_journey(edit pen, exchange.remark)
+  pen.paragraph(
+    "{tell_arrival(edit pen, exchange.remark)} {address(edit pen, exchange.reply, "She")}"
+  )
+  tell_journey(edit pen, exchange.reply)
+  pen.paragraph(tell_arrival(edit pen, exchange.reply))
+  pen.paragraph(tell_dance(exchange))
+}
+
+fn address(edit pen: Pen, delivery: Delivery, speaker: Str) -> Text {
+  remark = delivery.journey.scene.remark
+  messenger = delivery.journey.hops[0].guest.first_name
+  approach = pen.vary(["turned to %", "addressed %", "leaned towards %", "spoke to %"], messenger)
+  "{speaker} {approach}, {manner(edit pen, remark.look)}. \"{remark.words()}\""
+}
+
+// Quotes the message after each change, and always as it arrived.
+fn tell_journey(edit pen: Pen, delivery: Delivery) {
+  journey = delivery.journey
+  pen.gap()
+  for at, hop in journey.hops {
+    pen.lines(aside(edit pen, hop, journey.scene), 4)
+    if hop.change is not none or at == journey.hops.size - 1 {
+      pen.lines("\"{hop.message.words()}\"", 8)
+    }
+  }
+}
+
+fn tell_arrival(edit pen: Pen, delivery: Delivery) -> Text {
+  reception(edit pen, delivery.sender.other(), delivery.journey.delivered(), delivery.reaction)
+}
+
+fn tell_dance(exchange: Exchange) -> Text {
+  var sentences = Text(tune(exchange.course))
+  for dancer in exchange.dancers { sentences.add(" {departure(dancer)}") }
+
+  staying = exchange.seated.side(exchange.side).filter(guest => not exchange.dancers.has(guest))
+  if staying.is_empty() {
+    sentences + " There was nobody left on {exchange.side.place()}."
+  } else {
+    sentences
+      + " That left {listed(staying.map(guest => guest.first_name))} on {exchange.side.place()}."
+  }
+}
+
+table tune(course: Course) -> Str {
+  :soup   => "The band struck up a foxtrot."
+  :fish   => "Then came a tango."
+  :roast  => "The band went into a polka."
+  :cheese => "Somebody had asked for the conga."
+  :cake   => "They called the last waltz."
+}
+
+table departure(guest: Guest) -> Str {
+  :otto     => "Otto got up, forgot why, and was danced away by a bridesmaid."
+  :lucian   => "Lucian was recalled to the floor for talks with the groom's mother."
+  :pip      => "Pip went off to slide on his knees."
+  :ida      => "Ida, who took it for the Charleston, went and did that."
+  :dolores  => "Dolores saw two people dancing who shouldn't be, and went for a closer look."
+  :felix    => "Felix caught a stranger's eye across the crowded room, and had to go."
+  :ambrose  => "Ambrose gathered up his cassock and proved surprisingly light on his feet."
+  :prudence => "Prudence adjourned, with the best man."
+  :juno     => "Juno said that dancing was embarrassing, and was next seen in the middle of it."
+  :barnaby  => "Barnaby danced off in the direction of the kitchens."
+}
