@@ -3,6 +3,7 @@ import ./asides { aside }
 import ./aunt { Aunt }
 import ./cast { Guest, Sister }
 import ./evening { Delivery, Evening, Exchange }
+import ./last_words { tell_finale }
 import ./manners { manner, reception }
 import ./menu { Course }
 import ./pen { Pen, listed }
@@ -14,6 +15,7 @@ pub fn letter(evening: Evening, seed: Int) -> Text {
   greet(edit pen, evening)
   introduce(edit pen, evening.seating)
   for exchange in evening.exchanges { tell_course(edit pen, exchange) }
+  tell_finale(edit pen, evening)
   pen.paragraph("Your loving godmother,")
   pen.lines("Hester")
   pen.page
