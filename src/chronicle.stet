@@ -7,6 +7,7 @@ import ./last_words { tell_finale }
 import ./manners { manner, reception }
 import ./menu { Course }
 import ./pen { Pen, listed }
+import ./postscript { add_postscripts }
 import ./seating { Seating, Side }
 
 pub fn letter(evening: Evening, seed: Int) -> Text {
@@ -18,6 +19,7 @@ pub fn letter(evening: Evening, seed: Int) -> Text {
   tell_finale(edit pen, evening)
   pen.paragraph("Your loving godmother,")
   pen.lines("Hester")
+  add_postscripts(edit pen, evening)
   pen.page
 }
 

@@ -1,0 +1,82 @@
+// The end of the letter: whom to thank, whom to blame, and what an aunt has been left believing.
+import ./aunt { Aunt }
+import ./cast { Guest }
+import ./evening { Evening }
+import ./message { Addition }
+import ./pen { Pen }
+import ./relay { Journey }
+
+// How much warmer the message arrived than it would have with this guest's chair empty. So a
+// change that someone further along undid earns nothing.
+fn difference_made(guest: Guest, journey: Journey) -> Int {
+  others = journey.hops.map(hop => hop.guest).filter(carrier => carrier != guest)
+  journey.delivered().warmth() - relay.carry(journey.scene, others).delivered().warmth()
+}
+
+fn credits(evening: Evening) -> Text? {
+  deliveries = evening.deliveries()
+  scores =
+    Guest.all.map(guest => (guest, deliveries.sum(sent => difference_made(guest, sent.journey))))
+  (best, good) = try scores.max_by(score => score.1)
+  (worst, harm) = try scores.min_by(score => score.1)
+
+  var sentences = List<Text>()
+  if good > 0 {
+    sentences.push("Send some cake to {best.title}, who did the most good.")
+  }
+
+  if harm < 0 {
+    sentences.push("{worst.first_name} did the most harm, and can wait for a card.")
+  }
+
+  if sentences.is_empty() { none } else { sentences.join(" ") }
+}
+
+// She believes every rumor, but only the first endearment.
+fn first_heard(aunt: Aunt, wanted: fn(Addition) -> Bool) -> Addition? {
+  aunt.heard.flat_map(message => message.additions).first_where(wanted)
+}
+
+fn false_belief(evening: Evening) -> Text? {
+  is_feud = evening.finale.answer.outcome == :feud
+  for aunt in [evening.second, evening.first] {
+    believer = aunt.sister.first_name
+    sister = aunt.sister.other().first_name
+    if is_feud and first_heard(aunt, addition => addition is :rumor(_)) is some(rumor) {
+      return """
+        {believer} is still brooding over "{rumor.words()}". {sister} never said it. That was
+        Dolores, and it is high time that somebody said so.
+        """
+    }
+
+    if not is_feud and first_heard(aunt, addition => addition is :endearment(_)) is some(line) {
+      return """
+        {believer} has written "{line.words()}" on the back of her place card. {sister} never said
+        it. That was Felix, and you are to take it to your grave.
+        """
+    }
+  }
+
+  none
+}
+
+fn prospects(evening: Evening) -> Text {
+  if evening.second.temper == :granite {
+    return "Don't blame your seating plan. Nothing would have got all the way through to {evening.second.sister.first_name} tonight."
+  }
+
+  match evening.finale.answer.outcome {
+    :peace => "Keep the seating plan, but don't count on its working twice."
+    :truce => "I can't help thinking that if two people had changed places, we might have done it."
+    :feud => "There is always the christening. Try them in a different order."
+  }
+}
+
+pub fn add_postscripts(edit pen: Pen, evening: Evening) {
+  var mark = "P.S."
+  for note in [credits(evening), false_belief(evening), prospects(evening)] {
+    text = note else continue
+    pen.paragraph("{mark} {text}")
+    mark.insert(0, "P.")
+  }
+}
