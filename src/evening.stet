@@ -70,6 +70,8 @@ fn dance(
 
 // Luck is drawn in the same way whoever sits where. So two seatings can be compared on one seed.
 pub fn Evening.play(seating: Seating, seed: Int) -> Evening {
+  claim if result.second.temper == :granite { result.finale.answer.outcome != :peace }
+
   var rng = random.stream(seed, 1)
   opener = Sister.all[rng.below(2)]
   var first = Aunt.new(opener, edit rng), second = Aunt.new(opener.other(), edit rng)

@@ -70,3 +70,55 @@ test "a risked seating can end in every way, and each outcome comes one time in 
     expect answers.count(answer => answer.outcome == kind) >= 120
   }
 }
+
+// Every seating that's one swap away.
+fn swaps(seating: Seating) -> List<Seating> {
+  people = seating.clockwise()
+  var seatings = List<Seating>()
+  for at, one in people {
+    for other in people[..at] { seatings.push(seating.swapped(one.name(), other.name())) }
+  }
+
+  seatings
+}
+
+fn arrivals(evening: Evening) -> List<Text> {
+  evening.deliveries().map(delivery => delivery.journey.delivered().words())
+}
+
+test "any swap changes who carries the messages, unless it only mirrors the table" (
+  seed: Int,
+  count: GuestCount,
+) {
+  seating = any_seating(seed, count)
+  routes = Evening.play(seating, seed).deliveries().map(carriers)
+  for swapped in swaps(seating) {
+    is_mirror = swapped.window == seating.band and swapped.band == seating.window
+    if is_mirror {
+      expect count <= 2
+    } else {
+      expect Evening.play(swapped, seed).deliveries().map(carriers) != routes
+    }
+  }
+}
+
+test "nearly every swap changes what an aunt hears, and many change the outcome" {
+  var total = 0, heard_anew = 0, ended_anew = 0
+  for seed in 0..40 {
+    evening = Evening.play(Seating.risk(seed), seed)
+    for swapped in swaps(evening.seating) {
+      other = Evening.play(swapped, seed)
+      total += 1
+      if arrivals(other) != arrivals(evening) { heard_anew += 1 }
+      if other.finale.answer.outcome != evening.finale.answer.outcome { ended_anew += 1 }
+    }
+  }
+
+  expect heard_anew * 100 >= total * 95
+  expect ended_anew * 100 >= total * 25
+}
+
+test "on a granite evening, no seating brings peace" (seed: Int, count: GuestCount) {
+  evening = Evening.play(any_seating(seed, count), 2)
+  expect evening.second.temper == :granite and evening.finale.answer.outcome != :peace
+}

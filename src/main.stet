@@ -9,19 +9,28 @@ import ./seating { Seating }
 
 // Writes to the bride about the dinner that she missed, at the table of her two feuding aunts.
 data Options {
-  names: List<Text>,  // the seating order, clockwise; with none, the program risks one
-  seed: Int?,         // the same seed and seating give the same evening
-  guests: Bool,       // list who can be seated, and stop
+  names: List<Text>,         // the seating order, clockwise; with none, the program risks one
+  seed: Int?,                // the same seed and seating give the same evening
+  swap: List<(Text, Text)>,  // have these two change places
+  guests: Bool,              // list who can be seated, and stop
 }
 
-Options is cli.Cli { names as "NAME" }
+Options is cli.Cli { names as "NAME", swap as "--swap NAME NAME" }
 
 fn run(options: Options) {
   if options.guests { return io.write_stdout(cast.guest_list()) }
 
   seed = options.seed else Random.below(1_000_000)
-  plan = if options.names.is_empty() { Seating.risk(seed) } else { Seating.parse(options.names) }
-  io.write_stdout(chronicle.letter(Evening.play(plan, seed), seed))
+  var plan = if options.names.is_empty() {
+    Seating.risk(seed)
+  } else {
+    Seating.parse(options.names)
+  }
+
+  for (one, other) in options.swap { plan = plan.swapped(one, other) }
+
+  letter = chronicle.letter(Evening.play(plan, seed), seed)
+  io.write_stdout("{letter}\n\nTo have this evening again:\nkindly --seed {seed} {plan.names()}\n")
 }
 
 fn main() -> u8 {

@@ -24,3 +24,20 @@ test "a seating that can't be laid is explained" with scenarios {
       == refusal("seat both augusta and vivienne, or neither to have them face each other")
   })
 }
+
+test "the last line repeats a risked evening" with scenarios {
+  with_tool(() => {
+    first = run_command("")
+    command = first.stdout.lines().last() else panic("there's a letter")
+    expect first.exit_code == 0 and run_command(command.trim_prefix("kindly ")) == first
+  })
+}
+
+test "--swap has two people change places" with scenarios {
+  with_tool(() => {
+    expect run_command("--seed -3 otto pip ida --swap otto ida --swap pip Vivienne")
+      == run_command("--seed -3 augusta ida vivienne pip otto")
+    expect run_command("otto pip --swap otto ida")
+      == refusal("ida isn't at this table, and has no seat to swap")
+  })
+}

@@ -8,12 +8,13 @@ pub type Side = window | band
 // Both sides are listed from Augusta's elbow to Vivienne's.
 pub type Seating { pub readonly window: List<Guest>, pub readonly band: List<Guest> }
 
-pub type SeatingError = unknown(Text) | seated_twice(Person) | one_aunt
+pub type SeatingError = unknown(Text) | seated_twice(Person) | one_aunt | not_seated(Person)
 
 pub fn SeatingError.message(self) -> Text {
   match self {
     :unknown(name) => "nobody called \"{name}\" was invited (--guests lists who was)"
     :seated_twice(person) => "{person.name()} can't sit in two chairs"
+    :not_seated(person) => "{person.name()} isn't at this table, and has no seat to swap"
     :one_aunt => "seat both augusta and vivienne, or neither to have them face each other"
   }
 }
@@ -64,6 +65,17 @@ pub fn Seating.clockwise(self) -> List<Person> {
   people.push(:aunt(:vivienne))
   for guest in reverse @band { people.push(:guest(guest)) }
   people
+}
+
+pub fn Seating.swapped(self, one_name: Str, other_name: Str) -> Seating {
+  var people = @clockwise()
+  people.swap(chair_of(one_name, people), chair_of(other_name, people))
+  Seating.of(people)
+}
+
+fn chair_of(name: Str, people: [Person]) -> Int {
+  person = person_named(name)
+  people.find(person) else fail SeatingError.not_seated(person)
 }
 
 // The seating as it's written on the command line.
