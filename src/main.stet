@@ -12,10 +12,13 @@ data Options {
   names: List<Text>,         // the seating order, clockwise; with none, the program risks one
   seed: Int?,                // the same seed and seating give the same evening
   swap: List<(Text, Text)>,  // have these two change places
+  out: cli.File?,            // save the letter here, and don't print it
   guests: Bool,              // list who can be seated, and stop
 }
 
-Options is cli.Cli { names as "NAME", swap as "--swap NAME NAME" }
+Options is cli.Cli {
+  names as "NAME", swap as "--swap NAME NAME", out as "-o --out"
+}
 
 fn run(options: Options) {
   if options.guests { return io.write_stdout(cast.guest_list()) }
@@ -30,7 +33,8 @@ fn run(options: Options) {
   for (one, other) in options.swap { plan = plan.swapped(one, other) }
 
   letter = chronicle.letter(Evening.play(plan, seed), seed)
-  io.write_stdout("{letter}\n\nTo have this evening again:\nkindly --seed {seed} {plan.names()}\n")
+  again = "To have this evening again:\nkindly --seed {seed} {plan.names()}"
+  io.save_or_print(options.out?.path(), add => add("{letter}\n\n{again}\n"))
 }
 
 fn main() -> u8 {

@@ -1,5 +1,5 @@
 // These tests run the real main on a simulated machine.
-import server/scenarios { CommandResult, run_command }
+import server/scenarios { CommandResult, read_file, run_command }
 
 fn with_tool(scene: fn()) { scenarios.run(main, autostart: false, scene) }
 
@@ -39,5 +39,13 @@ test "--swap has two people change places" with scenarios {
       == run_command("--seed -3 augusta ida vivienne pip otto")
     expect run_command("otto pip --swap otto ida")
       == refusal("ida isn't at this table, and has no seat to swap")
+  })
+}
+
+test "--out saves what would have been printed" with scenarios {
+  with_tool(() => {
+    expect run_command("--seed 9 --out letter.txt") == CommandResult {}
+    expect read_file("letter.txt") == run_command("--seed 9").stdout
+    expect run_command("-o nowhere/letter.txt").exit_code == 1
   })
 }
