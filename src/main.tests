@@ -49,3 +49,12 @@ test "--out saves what would have been printed" with scenarios {
     expect run_command("-o nowhere/letter.txt").exit_code == 1
   })
 }
+
+test "--picture saves an SVG, which the letter doesn't overwrite" with scenarios {
+  with_tool(() => {
+    expect run_command("--seed 9 --picture table.svg") == run_command("--seed 9")
+    expect run_command("--picture table.svg --out ./table.svg")
+      == refusal("--out is the same file as --picture, so only the picture was saved")
+    expect read_file("table.svg") is some(svg) and svg.starts_with("<svg")
+  })
+}

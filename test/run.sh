@@ -7,6 +7,12 @@ set -eu
 "$PROGRAM" --seed 1 > second
 cmp first second
 
+# The longest route that there can be: the aunts side by side, and everyone else the long way round.
+everyone=$("$PROGRAM" --guests | cut -d ' ' -f 1)
+"$PROGRAM" --seed 9223372036854775807 --out letter.txt --picture table.svg $everyone
+grep -q 'THE COFFEE' letter.txt
+python3 -c 'import xml.dom.minidom; xml.dom.minidom.parse("table.svg")'
+
 code=0
 "$PROGRAM" nobody 2> err || code=$?
 test "$code" = 2

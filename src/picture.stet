@@ -1,0 +1,110 @@
+// A sheet to go with the letter, with a sketch of the table during each course.
+import markup
+import unicode/wrapping
+import ./evening { Delivery, Evening, Exchange }
+import ./finale { Outcome }
+import ./sketch { arrows, aunt_face, color_of, direct_line, table_and_guests }
+
+const panel_width = 480
+const panel_top = 205  // from a panel's top edge to the middle of its table
+const top_margin = 120
+const caption_columns = 68.0
+
+// `depth` is how far the drawing reaches below the middle of its table.
+type Panel { drawing: Html, depth: Int }
+
+pub fn picture(evening: Evening) -> Text {
+  var panels = evening.exchanges.map(exchange => course_panel(exchange, evening))
+  panels.push(finale_panel(evening))
+
+  deepest = panels.map(panel => panel.depth).max() else panic("there's always a finale")
+  panel_height = panel_top + deepest + 10
+  columns = if panels.size is 3 | 5 | 6 { 3 } else { 2 }
+  width = columns * panel_width
+  height = top_margin + panels.size.ceil_div(columns) * panel_height
+  var placed = List<Html>()
+  for at, panel in panels {
+    in_row = min(columns, panels.size - at / columns * columns)
+    x = width / 2 + (2 * (at % columns) + 1 - in_row) * panel_width / 2
+    y = top_margin + at / columns * panel_height + panel_top
+    placed.push("<g transform='translate({x} {y})'>{panel.drawing}</g>\n")
+  }
+
+  sheet: Html = """
+    <svg xmlns="http://www.w3.org/2000/svg" viewBox="0 0 {width} {height}" width="{width}" height="{height}" font-family="Georgia, 'Times New Roman', serif" fill="#3b3229">
+    <rect width="{width}" height="{height}" fill="#faf5ea"/>
+    <text x="{width / 2}" y="58" text-anchor="middle" font-size="36" font-style="italic">Kindly Tell My Sister</text>
+    <text x="{width / 2}" y="90" text-anchor="middle" font-size="15">Table Nine from above. Each remark takes the outer arrows, and its reply the inner. <tspan fill="{color_of(-3)}">Red stings</tspan> and <tspan fill="{color_of(4)}">green soothes.</tspan></text>
+    {placed}</svg>
+    """
+  sheet.xml() + "\n"
+}
+
+fn title(text: Str) -> Html {
+  "<text y='-180' text-anchor='middle' font-size='18' letter-spacing='3'>{text.upper_ascii()}</text>"
+}
+
+fn course_panel(exchange: Exchange, evening: Evening) -> Panel {
+  seating = evening.seating
+  var parts: List<Html> = [
+    title("The {exchange.course.name}"),
+    table_and_guests(seating, exchange.seated.clockwise()),
+  ]
+  var y = 186
+  for (delivery, radius) in [(exchange.remark, 90.0), (exchange.reply, 70.0)] {
+    parts.push(aunt_face(delivery.sender.other(), delivery.reaction.warmth, seating))
+    parts.push(arrows(delivery, exchange.side, seating, radius))
+    parts.push(said_and_heard(delivery, edit y))
+  }
+
+  Panel { drawing: "{parts}", depth: y }
+}
+
+fn said_and_heard(delivery: Delivery, edit y: Int) -> Html {
+  remark = delivery.journey.scene.remark
+  heard = delivery.journey.delivered()
+  said = caption(
+    "{delivery.sender.first_name} said: “{remark.words()}”",
+    remark.message().warmth(),
+    edit y,
+  )
+  arrived =
+    caption("{delivery.sender.other().first_name} heard: “{heard.words()}”", heard.warmth(), edit y)
+  y += 8
+  "{said}{arrived}"
+}
+
+// Writes a few lines from `y` down, beside a bar of their color, and moves `y` past them.
+fn caption(text: Str, warmth: Int, edit y: Int) -> Html {
+  rows = wrapping.at_spaces(text, caption_columns, part => F64(part.char_count()))
+  var parts: List<Html> = [
+    "<rect x='-206' y='{y - 12}' width='4' height='{rows.size * 16}' fill='{color_of(warmth)}'/>",
+  ]
+
+  for row in rows {
+    parts.push("<text x='-195' y='{y}' font-size='13'>{row}</text>")
+    y += 16
+  }
+
+  y += 4
+  "{parts}"
+}
+
+table verdict(outcome: Outcome) -> (Str, Int) {
+  :peace => ("Peace.", 4)
+  :truce => ("A truce.", 1)
+  :feud  => ("The feud goes on.", -4)
+}
+
+fn finale_panel(evening: Evening) -> Panel {
+  seating = evening.seating
+  (words, warmth) = verdict(evening.finale.answer.outcome)
+  drawing: Html = """
+    {title("The coffee")}{table_and_guests(seating, [:aunt(:augusta), :aunt(:vivienne)])}
+    {direct_line(seating, color_of(warmth))}
+    {aunt_face(:augusta, warmth, seating)}{aunt_face(:vivienne, warmth, seating)}
+    <text y="200" text-anchor="middle" font-size="15">With nobody left to ask, they spoke of {evening.finale.topic.subject}.</text>
+    <text y="244" text-anchor="middle" font-size="28" font-style="italic">{words}</text>
+    """
+  Panel { drawing, depth: 270 }
+}

@@ -1,0 +1,141 @@
+// Draws the table from above, with its people and the paths of their messages, as SVG.
+import markup
+import math { pi, tau }
+import ./cast { Person, Sister }
+import ./evening { Delivery }
+import ./seating { Seating, Side }
+
+// Distances from the middle of the table.
+const table_radius = 104.0
+const chair_radius = 124.0
+const name_radius = 150.0
+
+type Point { x: F64, y: F64 }
+
+fn Point.text(self) -> Text { "{@x.to_fixed(1)} {@y.to_fixed(1)}" }
+
+// Chairs are counted clockwise from Augusta's, which is on the left.
+fn angle_of(chair: Int, chair_count: Int) -> F64 { pi + tau * F64(chair) / F64(chair_count) }
+
+fn polar(angle: F64, radius: F64) -> Point {
+  Point { x: radius * angle.cos(), y: radius * angle.sin() }
+}
+
+fn chair_of(person: Person, circle: [Person]) -> Int {
+  circle.find(person) else panic("only those who were seated are drawn")
+}
+
+pub table color_of(warmth: Int) -> Str {
+  ..=-3   => "#b3261e"
+  -2..=-1 => "#e08a5c"
+  0..=1   => "#a9a294"
+  2..=3   => "#7fae7a"
+  else    => "#2e7d4f"
+}
+
+// The table, with a chair for everyone in `seating`. Those who aren't `present` have left theirs.
+pub fn table_and_guests(seating: Seating, present: [Person]) -> Html {
+  circle = seating.clockwise()
+  var parts: List<Html> = [
+    "<circle r='{table_radius}' fill='#fff' stroke='#d9cfbb' stroke-width='2'/>",
+  ]
+  for chair, person in circle {
+    angle = angle_of(chair, circle.size)
+    is_present = present.has(person)
+    parts.push(name_tag(person, angle, is_present))
+    if person is :guest(_) {
+      figure: Html = if is_present { guest_face } else { empty_chair }
+      parts.push("<g transform='translate({polar(angle, chair_radius).text()})'>{figure}</g>")
+    }
+  }
+
+  "{parts}"
+}
+
+const guest_face: Html = """
+  <circle r="13" fill="#f3dfc4" stroke="#8a7a62"/>
+  <path d="M-4.5 -2.5v.1M4.5 -2.5v.1" stroke="#3b3229" stroke-width="2.6" stroke-linecap="round"/>
+  <ellipse cy="5" rx="2.4" ry="2" fill="#8a5a4a"/>
+  """
+
+const empty_chair: Html = """
+  <rect class="empty" x="-11" y="-11" width="22" height="22" rx="6" fill="none" stroke="#b9ae99" stroke-dasharray="3 3"/>
+  """
+
+fn name_tag(person: Person, angle: F64, is_present: Bool) -> Html {
+  (name, weight, radius) = match person {
+    :aunt(sister) => (sister.first_name, "bold", name_radius + 3.0)
+    :guest(guest) => (guest.first_name, "normal", name_radius - 6.0)
+  }
+
+  anchor = if angle.cos() < -0.2 { "end" } else if angle.cos() > 0.2 { "start" } else { "middle" }
+  color = if is_present { "#3b3229" } else { "#b9ae99" }
+  """
+    <text transform="translate({polar(angle, radius).text()})" y="5" text-anchor="{anchor}" font-size="14" font-weight="{weight}" fill="{color}">{name}</text>
+    """
+}
+
+// An aunt in her chair. Her mouth turns up or down with `warmth`.
+pub fn aunt_face(sister: Sister, warmth: Int, seating: Seating) -> Html {
+  circle = seating.clockwise()
+  place = polar(angle_of(chair_of(:aunt(sister), circle), circle.size), chair_radius + 2.0)
+  smile = warmth.clamp(-4, 4) * 2
+  dress: Html = match sister {
+    :augusta => """
+      <circle cy="-22" r="7" fill="#9b9ba3"/><path d="M-18 -3a18 18 0 0 1 36 0q-18 -15 -36 0" fill="#9b9ba3"/>
+      <g fill="none" stroke="#27365c" stroke-width="1.3"><circle cx="-6.5" cy="-1" r="5"/><circle cx="6.5" cy="-1" r="5"/></g>
+      """
+    :vivienne => """
+      <path d="M3 -15q-3 -17 15 -21q1 16 -15 21" fill="#8e4a9e"/><path d="M-19 2a19 20 0 0 1 38 0q-5 -13 -14 -12q-15 0 -24 12" fill="#c1592c"/>
+      <circle cx="-18" cy="9" r="2.6" fill="#d4a017"/><circle cx="18" cy="9" r="2.6" fill="#d4a017"/>
+      """
+  }
+
+  """
+    <g transform="translate({place.text()})"><circle r="18" fill="#f3dfc4" stroke="#8a7a62"/>{dress}
+    <path d="M-6.5 -1v.1M6.5 -1v.1" stroke="#3b3229" stroke-width="3" stroke-linecap="round"/>
+    <path d="M-6 {10 - smile / 4}q6 {smile} 12 0" fill="none" stroke="#a03030" stroke-width="1.8" stroke-linecap="round"/></g>
+    """
+}
+
+// One arrow for each time that the message was spoken, colored by how warm it then was.
+pub fn arrows(delivery: Delivery, side: Side, seating: Seating, radius: F64) -> Html {
+  circle = seating.clockwise()
+  is_clockwise = (side == :window) == (delivery.sender == :augusta)
+  var stops: List<Person> = [:aunt(delivery.sender)]
+  for hop in delivery.journey.hops { stops.push(:guest(hop.guest)) }
+  stops.push(:aunt(delivery.sender.other()))
+
+  var parts = List<Html>()
+  for at in 0..stops.size - 1 {
+    from = chair_of(stops[at], circle)
+    ahead = (chair_of(stops[at + 1], circle) - from).floor_mod(circle.size)
+    to = from + if is_clockwise { ahead } else { ahead - circle.size }
+    color = color_of(delivery.journey.after(at).warmth())
+    parts.push(arrow(angle_of(from, circle.size), angle_of(to, circle.size), radius, color))
+  }
+
+  "{parts}"
+}
+
+fn arrow(from: F64, to: F64, radius: F64, color: Str) -> Html {
+  pixel = (if to > from { 1.0 } else { -1.0 }) / radius  // the angle of one pixel's travel
+  start = from + 2.0 * pixel
+  neck = to - 12.0 * pixel
+  flags = "{if (neck - start).abs() > pi { 1 } else { 0 }} {if to > from { 1 } else { 0 }}"
+  head = [polar(neck, radius - 6.5), polar(to - pixel, radius), polar(neck, radius + 6.5)]
+  """
+    <path class="arrow" d="M{polar(start, radius).text()}A{radius} {radius} 0 {flags} {polar(neck, radius).text()}" fill="none" stroke="{color}" stroke-width="5"/>
+    <path d="M{head.map(point => point.text()).join("L")}Z" fill="{color}"/>
+    """
+}
+
+// A straight line from one sister to the other.
+pub fn direct_line(seating: Seating, color: Str) -> Html {
+  circle = seating.clockwise()
+  ends = Sister.all.map(sister => {
+    polar(angle_of(chair_of(:aunt(sister), circle), circle.size), table_radius - 10.0).text()
+  })
+
+  "<path d='M{ends.join("L")}' stroke='{color}' stroke-width='5' stroke-linecap='round'/>"
+}
