@@ -24,10 +24,11 @@ fn jasmine() -> Grievance {
     },
     retort: Line {
       words: words(
-        "she would have made a lethal nurse for %",
-        "you would have made a lethal nurse for %",
+        "she would have looked after % like a gaoler",
+        "you would have looked after % like a gaoler",
       ),
-      worst: "lethal",
+      worst: "gaoler",
+      milder: "professional",
       ending: barbed("and even her cat moved next door", "and even your cat moved next door"),
     },
     guarded: Line {
@@ -131,8 +132,8 @@ fn postcard() -> Grievance {
     is_raw: true,
     jab: Line {
       words: words(
-        "I still have %, and every one of her nine heartless words",
-        "she still has %, and every one of your nine heartless words",
+        "I still have all nine heartless words of %",
+        "she still has all nine heartless words of %",
       ),
       worst: "heartless",
       ending: tender(
@@ -146,7 +147,7 @@ fn postcard() -> Grievance {
         "Mother kept % by the bed, with your illiterate scrawl showing",
       ),
       worst: "illiterate",
-      ending: tender("and I read it to her every night", "and she read it to her every night"),
+      ending: tender("and I read it out every night", "and she read it out every night"),
     },
     retort: Line {
       words: words(
@@ -160,15 +161,12 @@ fn postcard() -> Grievance {
       ),
     },
     guarded: Line {
-      words: words(
-        "% was the best I could do, and she may spare me her sermons",
-        "% was the best she could do, and you may spare her your sermons",
-      ),
+      words: words("I expect no sermons from her for %", "she expects no sermons from you for %"),
       worst: "sermons",
       milder: "thanks",
       ending: tender(
-        "and I got as far as the station twice",
-        "and she got as far as the station twice",
+        "but I did get as far as the station twice",
+        "but she did get as far as the station twice",
       ),
     },
     thaw: Line {

@@ -107,8 +107,8 @@ fn sailor() -> Grievance {
       worst: "silly",
       milder: "young",
       ending: tender(
-        "and he had a wife in Aarhus, and I couldn't bear to say",
-        "and he had a wife in Aarhus, and she couldn't bear to say",
+        "and I couldn't bear to mention his wife",
+        "and she couldn't bear to mention his wife",
       ),
     },
     guarded: Line {
@@ -173,8 +173,8 @@ fn matinee() -> Grievance {
     },
     retort: Line {
       words: words(
-        "her bellowing in % could be heard perfectly well from the street",
-        "your bellowing in % could be heard perfectly well from the street",
+        "I could hear her bellowing in % perfectly well from the street",
+        "she could hear your bellowing in % perfectly well from the street",
       ),
       worst: "bellowing",
       milder: "voice",

@@ -51,7 +51,7 @@ fn last_words(topic: Topic) -> LastWords {
       comeback: "He didn't take much sending.",
       confession: "I can't even remember his face. I've only kept him up because it was something to be not speaking to you about.",
       truth: "He was married, Viv. I thought you had better hate me than feel a fool. I didn't know that you'd be so thorough.",
-      sequel: "They were last seen drinking to the wife in Aarhus, poor woman.",
+      sequel: "They were last seen drinking to his wife, poor woman.",
     }
     :matinee => LastWords {
       charge: "You walked out at the interval",
@@ -86,6 +86,11 @@ pub fn tell_finale(edit pen: Pen, evening: Evening) {
   pen.paragraph(
     if evening.exchanges.is_empty() {
       "The waiter set down the pot and fled. \"Kindly tell my sister,\" {first} began, to the sugar bowl, and stopped."
+    } else if evening.seating.window.is_empty() or evening.seating.band.is_empty() {
+      """
+        And so the long way round was nothing but empty chairs. "Kindly tell my sister," {first}
+        began, and looked along the whole curve of them, until she came to the person at her elbow.
+        """
     } else {
       """
         And so there was nothing between them but empty chairs, with napkins on them. "Kindly tell my
@@ -110,7 +115,7 @@ fn opening(kind: Opening, first: Str, words: LastWords) -> Text {
       to do anything about it.
       """
     :jab =>
-      "\"{words.charge},\" said {first}. It crossed the table in no time at all, and arrived whole."
+      "\"{words.charge},\" said {first}. It got there in no time at all, and it arrived whole."
   }
 }
 
@@ -121,7 +126,7 @@ fn answer(edit pen: Pen, kind: Answer, first: Str, second: Str, topic: Topic) ->
     :truth => [
       "{second} waited, from habit, for somebody to pass it on. Then she understood that it had already come.",
       truth,
-      "She got up and moved along, one chair at a time, bringing her cup. {words.sequel}",
+      "She moved her cup closer, and then, since it was there, herself. {words.sequel}",
     ]
     :translation => [
       """
@@ -136,8 +141,8 @@ fn answer(edit pen: Pen, kind: Answer, first: Str, second: Str, topic: Topic) ->
     :cake => [
       """
         {second} opened her mouth, and couldn't. But she took the icing off her cake, which {first}
-        has always liked and she never has, and put it on a saucer, and gave it a push. It stopped
-        halfway.
+        has always liked and she never has, and put it on a saucer, and gave it a very small
+        push.
         """,
       "\"I can reach,\" said {first}. It isn't peace, Nell, but it has been eaten.",
     ]

@@ -22,7 +22,7 @@ pub fn manner(edit pen: Pen, look: Look) -> Text {
       pen.vary(["after some rehearsal", "on the second attempt", "having tried it over to herself"])
     :smiling => pen.vary(["with one corner of her mouth misbehaving", "trying to look severe"])
     :giggling => pen.vary(["from behind her napkin", "with her shoulders going", "biting her lip"])
-    :furious => pen.vary(["gripping her spoon", "through her teeth"])
+    :furious => pen.vary(["gripping her spoon", "hardly moving her lips"])
   }
 }
 
@@ -126,7 +126,7 @@ fn afterthought(edit pen: Pen, heard: Message, reaction: Reaction) -> Text? {
 
   if heard.gist == :pardon and reaction.warmth < 0 and not heard.is_misheard {
     return pen.vary([
-      "Forgiven!",
+      "And to be forgiven, of all things!",
       "She can bear anything but forgiveness.",
       "To be pardoned, and in public!",
     ])

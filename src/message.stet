@@ -65,7 +65,7 @@ pub fn Gist.warmth(self) -> Int {
     :tactful(tone) => blunt_warmth(tone) + 2
     :mumbled => 0
     :inquiry => 1
-    :pardon => -3  // Nothing is so hard to forgive as being forgiven.
+    :pardon => -4  // Nothing is so hard to forgive as being forgiven.
     :apology => 2
   }
 }
@@ -117,7 +117,8 @@ table joint(earlier_tails: Int) -> Str {
   0    => ", and"
   1    => ". And"
   2    => ". Also,"
-  else => ". Oh, and"
+  3    => ". Oh, and"
+  else => ". And"
 }
 
 // How kind the message sounds to someone who believes all of it. Below zero, it hurts.

@@ -13,6 +13,8 @@ fn difference_made(guest: Guest, journey: Journey) -> Int {
   journey.delivered().warmth() - relay.carry(journey.scene, others).delivered().warmth()
 }
 
+const worth_mentioning = 2
+
 fn credits(evening: Evening) -> Text? {
   deliveries = evening.deliveries()
   scores =
@@ -21,11 +23,11 @@ fn credits(evening: Evening) -> Text? {
   (worst, harm) = try scores.min_by(score => score.1)
 
   var sentences = List<Text>()
-  if good > 0 {
+  if good >= worth_mentioning {
     sentences.push("Send some cake to {best.title}, who did the most good.")
   }
 
-  if harm < 0 {
+  if harm <= -worth_mentioning {
     sentences.push("{worst.first_name} did the most harm, and can wait for a card.")
   }
 
@@ -63,6 +65,10 @@ fn false_belief(evening: Evening) -> Text? {
 fn prospects(evening: Evening) -> Text {
   if evening.second.temper == :granite {
     return "Don't blame your seating plan. Nothing would have got all the way through to {evening.second.sister.first_name} tonight."
+  }
+
+  if evening.exchanges.is_empty() {
+    return "Next time, put somebody between them. They need to be misunderstood a little first."
   }
 
   match evening.finale.answer.outcome {

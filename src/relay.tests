@@ -16,7 +16,7 @@ test "the spec's example" {
 
 test "each guest alters a message in character" {
   expect arrives(jasmine_retort, [:otto])
-    == "She says you would have made a lethal nurse for Mother's jasmine."
+    == "She says you would have looked after Mother's jasmine like a gaoler."
   expect arrives(jasmine_jab, [:lucian]) == "She says you still water Mother's jasmine."
   expect arrives(jasmine_jab, [:ida]) == "She says you still overwater Mother's jazzman."
   expect arrives(jasmine_jab, [:ambrose]) == "She forgives you for Mother's jasmine."
