@@ -5,6 +5,9 @@
   the other, and every chair is on one of them. The sisters only speak for themselves when both are
   empty. Even if they're seated side by side, they send everything the long way round.
 - "Peace is never guaranteed" is read strictly: on some evenings no seating at all brings it.
+- "Swapping two seats should change the evening" is read as changing who carries the messages. Now
+  and then the same words still arrive, as when two neighbors' habits don't interfere. At a table of
+  four people or fewer, a swap may only mirror the table.
 
 ## Rules that must always hold
 1. Every change in a message is made by someone who was sitting on its route, in that guest's own
@@ -14,6 +17,20 @@
 3. An aunt reacts only to what reached her, never to what her sister really said.
 4. The chain gets shorter with every course, and the sisters speak for themselves only when every
    chair between them is empty.
-5. Swapping two seats changes the evening.
+5. Swapping two seats changes the evening, unless it only mirrors the table.
 6. Peace is possible, but no seating guarantees it.
 7. The same seed and seating always give the same evening.
+
+## Other rules
+- A seating is any of the ten guests, each at most once, with both aunts or neither. A risked one has
+  Otto, Lucian, Pip and five others, four to a side.
+- The sisters take turns to open a course with a grievance. The remark goes to the speaker's left,
+  or to her right if the left is empty, and the reply comes back the same way.
+- Only guests who have just carried a message leave to dance, and nobody comes back. There are at
+  most five exchanges, and fewer at a small table. With no guests at all, it's always a truce.
+- An aunt believes every rumor, but only the first of Felix's endearments.
+- Each aunt comes in an unbending mood one evening in ten.
+- The sister who spoke first also breaks the silence at the end, and goes back to her first grievance.
+- The postscript thanks and blames guests by how each message would have arrived without them.
+- The exit code is 2 for a bad command line or seating, and 1 if the output can't be written. If
+  `--out` and `--picture` are one file, only the picture is saved, and the code is 2.

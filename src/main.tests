@@ -58,3 +58,14 @@ test "--picture saves an SVG, which the letter doesn't overwrite" with scenarios
     expect read_file("table.svg") is some(svg) and svg.starts_with("<svg")
   })
 }
+
+test "the README's evening, and its swap" with scenarios {
+  with_tool(() => {
+    command = "--seed 8 lucian otto pip ida felix dolores"
+    letter = run_command(command).stdout.replace("\n", " ")
+    expect letter.contains("\"Tell her she still overwaters Mother's jasmine.\"")
+    expect letter.contains("\"She asked about Mother's jasmine, and she's nearly crying.\"")
+    expect letter.contains("They are going to repot it on Tuesday")
+    expect run_command("{command} --swap otto pip").stdout.contains("The feud goes on")
+  })
+}
