@@ -33,18 +33,19 @@ two seatings. The last line of the output is the command that repeats that eveni
 draws the table at each course, with the path of every message.
 
 ## What's checked
-**Proved**, for every seating and seed:
-- A remark and its reply are each handled by just the guests still seated on their side, in order,
-  and each guest works on what the one before passed on.
+**Proved:**
+- In an exchange, the remark and its reply are each handled by just the guests seated on their side,
+  in order, and each guest works on what the one before passed on.
 - A guest's change is recorded exactly when the message changes, and under that guest. Nothing is
   added to a message unless the one guest who would add it was on its route.
 - When a message is delivered, all that changes in an aunt is that she has heard its last version.
   Her reply comes from her alone, and is on the subject as she heard it.
-- Someone leaves after every exchange, and the sisters speak for themselves only when no guest is
+- Each dance empties at least one chair, and the sisters speak for themselves only when no guest is
   left.
 - There's no peace if the sister who has the last word came in an unbending mood.
 
-**Only tested:** what each guest's habit does to the words; that the letter prints each version under
-the right name; reading and swapping seats; that the mood depends on the seed alone; and the picture.
-So are the odds. On risked seatings each outcome comes at least one time in five, at least 95% of
+**Only tested:** that each exchange starts with the table and the aunts as the last one left them;
+what each guest's habit does to the words; that the letter prints each version under the right name;
+reading and swapping seats; that the mood depends on the seed alone; and the picture. So are the
+odds. On a sample of risked seatings, each outcome comes at least one time in five, at least 95% of
 swaps change what an aunt hears, and at least a quarter change the outcome.
