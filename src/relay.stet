@@ -1,5 +1,6 @@
 // How each guest alters a message, and its journey from one aunt to the other.
 import ./cast { Guest }
+import ./habits { author, inventor, is_in_character }
 import ./menu { Course }
 import ./message { Addition, Endearment, Gist, Message, Remark, Rumor }
 
@@ -21,34 +22,11 @@ pub type Change =
   | struck_hearsay
   | missed_start
 
-// The only guest in whose character it is to make this addition.
-pub spec fn inventor(addition: Addition) -> Guest {
-  match addition {
-    :look(_) => :pip
-    :rumor(_) => :dolores
-    :endearment(_) => :felix
-    :request(_) => :barnaby
-  }
-}
-
-// The only guest in whose character it is to make this change.
-pub spec fn author(change: Change) -> Guest {
-  match change {
-    :lost_addition(_) | :lost_ending | :lost_thread => :otto
-    :dropped_word | :dropped_rumor | :made_inquiry => :lucian
-    :added(addition) => inventor(addition)
-    :misheard => :ida
-    :pardoned | :apologized => :ambrose
-    :read_back | :struck_hearsay => :prudence
-    :missed_start => :juno
-  }
-}
-
 // What one guest did, and the message as it left them.
 pub data Hop { guest: Guest, change: Change?, message: Message }
 
 pub fn retell(guest: Guest, heard: Message, scene: Scene) -> Hop {
-  claim result.guest == guest
+  claim result.guest == guest and is_in_character(result, heard, scene)
 
   // No change goes unreported, and none is reported that wasn't made.
   claim (result.change is none) == (result.message == heard)
@@ -57,6 +35,11 @@ pub fn retell(guest: Guest, heard: Message, scene: Scene) -> Hop {
   // Nobody puts in what only someone else would think of.
   claim every addition in result.message.additions {
     heard.additions.has(addition) or inventor(addition) == guest
+  }
+
+  // What one guest has added is safe from all but the three whose habit is to cut.
+  claim if guest is not (:otto | :lucian | :prudence) {
+    every addition in heard.additions { result.message.additions.has(addition) }
   }
 
   var message = heard
@@ -152,6 +135,14 @@ fn miss_the_start(edit message: Message) -> Change? {
 }
 
 pub type Journey { pub readonly scene: Scene, pub readonly hops: List<Hop> }
+  // Each guest acted in character on what the one before passed on.
+  claim every at, hop in @hops {
+    is_in_character(
+      hop,
+      if at == 0 { @scene.remark.message() } else { @hops[at - 1].message },
+      @scene,
+    )
+  }
 
 // The message after the first `count` guests have handled it.
 pub fn Journey.after(self, count: Size) -> Message {
@@ -170,6 +161,10 @@ pub fn carry(scene: Scene, route: [Guest]) -> Journey {
 
   // Whatever was added, the one guest who would add it was there.
   claim every addition in result.delivered().additions { route.has(inventor(addition)) }
+
+  // However it's garbled, it's about the same grievance, and only Ida can disguise that.
+  claim result.delivered().topic == scene.remark.topic
+  claim route.has(:ida) or result.delivered().is_misheard == scene.remark.is_misheard
 
   var journey = Journey { scene, hops: [] }
   for guest in route { journey.hops.push(retell(guest, journey.delivered(), scene)) }

@@ -42,6 +42,15 @@ test "it matters who comes first" {
   expect arrives(jasmine_jab, [:pip, :prudence]) == "She says you still overwater Mother's jasmine."
 }
 
+test "what a guest added gets past those who only garble the sentence" {
+  expect arrives(jasmine_jab, [:pip, :juno])
+    == "Something something Mother's jasmine, and she's nearly crying."
+  expect arrives(jasmine_jab, [:pip, :ambrose])
+    == "She forgives you for Mother's jasmine, and she's nearly crying."
+  expect arrives(jasmine_jab, [:pip, :ida])
+    == "She says you still overwater Mother's jazzman, and she's nearly crying."
+}
+
 test "a change is reported just when the words change" (scene: Scene, seed: Int) {
   var rng = random.new(seed)
   journey = carry(scene, rng.sample(Guest.all, 10))
