@@ -7,6 +7,9 @@ pub type Side = window | band
 
 // Both sides are listed from Augusta's elbow to Vivienne's.
 pub type Seating { pub readonly window: List<Guest>, pub readonly band: List<Guest> }
+  // Nobody has two chairs. So a guest who gives one up has left the table.
+  claim @window.all_distinct(guest => guest) and @band.all_distinct(guest => guest)
+  claim every guest in @window { not @band.has(guest) }
 
 pub type SeatingError = unknown(Text) | seated_twice(Person) | one_aunt | not_seated(Person)
 
@@ -22,17 +25,24 @@ pub fn SeatingError.message(self) -> Text {
 fn person_named(name: Str) -> Person { Person.from_name(name) else fail SeatingError.unknown(name) }
 
 fn guests_among(people: [Person]) -> List<Guest> {
+  claim every guest in result { people.has(:guest(guest)) }
+  claim if people.all_distinct(person => person) { result.all_distinct(guest => guest) }
+
   people.filter_map(person => if person is :guest(guest) { guest } else { none })
 }
 
 // Seats the guests clockwise from Augusta, with Vivienne after the first `window_count`.
 fn split(guests: [Guest], window_count: Int) -> Seating {
+  proved require guests.all_distinct(guest => guest)
+
   Seating { window: copy guests[..window_count], band: guests[window_count..].reversed() }
 }
 
 // Seats people clockwise, from any chair. If the aunts are left out, they face each other.
 pub fn Seating.of(people: [Person]) -> Seating {
   for at, person in people {
+    invariant people[..at].all_distinct(each => each)
+
     if people[..at].has(person) { fail SeatingError.seated_twice(person) }
   }
 
@@ -54,6 +64,7 @@ const regulars: List<Guest> = [:otto, :lucian, :pip]
 pub fn Seating.risk(seed: Int) -> Seating {
   var rng = random.new(seed)
   var guests = regulars + rng.sample(Guest.all.filter(guest => not regulars.has(guest)), 5)
+  prove guests.all_distinct(guest => guest)
   rng.shuffle(edit guests)
   split(guests, 4)
 }
@@ -107,6 +118,8 @@ pub fn Seating.guest_count(self) -> Int { @window.size + @band.size }
 // An aunt turns to her left, unless there's nobody left on that side.
 pub fn Seating.side_for(self, sender: Sister) -> Side {
   claim if @guest_count() > 0 { not @side(result).is_empty() }
+  claim if sender == :augusta { (result == :window) == not @window.is_empty() }
+  claim if sender == :vivienne { (result == :band) == not @band.is_empty() }
 
   left: Side = if sender == :augusta { :window } else { :band }
   if @side(left).is_empty() { left.other() } else { left }

@@ -1,3 +1,5 @@
+import ./tables { GuestCount, any_seating }
+
 fn seat(names: Str) -> Seating { Seating.parse(names.words().map(name => Text(name))) }
 
 test "the order may start at any chair" {
@@ -35,4 +37,24 @@ test "a risked seating has the three regulars, and reads back the same" (seed: I
   expect seating.clockwise().size == 10
   expect ["otto", "lucian", "pip"].all(name => seating.names().contains(name))
   expect seat(seating.names()) == seating
+}
+
+test "a swap moves the two who are named, and nobody else" (seed: Int, count: GuestCount) {
+  seating = any_seating(seed, count)
+  before = seating.clockwise()
+  for one in before {
+    for other in before {
+      moved = before.map(person => if person == one {
+        other
+      } else if person == other {
+        one
+      } else {
+        person
+      })
+
+      start = moved.find(:aunt(:augusta)) else panic("she was seated")
+      expect seating.swapped(one.name(), other.name()).clockwise()
+        == moved[start..] + moved[..start]
+    }
+  }
 }
