@@ -1,4 +1,6 @@
 // The dinner, course by course: a remark, its reply, and then some of the messengers go to dance.
+part evening_rules
+
 import random
 import ./aunt { Aunt, Reaction, only_heard }
 import ./cast { Guest, Sister }
@@ -26,17 +28,22 @@ pub type Evening {
   pub readonly second: Aunt,
   pub readonly finale: Finale,
 }
+  // Each exchange finds the table as the dancers before it left it, and the last leaves it empty.
+  claim if @exchanges.is_empty() {
+    @seating.guest_count() == 0
+  } else {
+    @exchanges[0].seated == @seating
+  }
+  claim every at in 1..@exchanges.size { leaves(@exchanges[at - 1], @exchanges[at].seated) }
+  claim if @exchanges.last() is some(last) { leaves_nobody(last) }
 
-// Whether just the guests on `route` carried this message, in that order.
-spec fn went_by(delivery: Delivery, route: [Guest]) -> Bool {
-  delivery.journey.hops.size == route.size
-    and every at, hop in delivery.journey.hops { hop.guest == route[at] }
-}
+  // Each message goes through just those who are seated on its side, in order.
+  claim every exchange in @exchanges { is_routed(exchange) }
 
 fn send(scene: Scene, route: [Guest], edit listener: Aunt) -> Delivery {
   claim went_by(result, route) and result.journey.scene == scene
   claim only_heard(old listener, listener, result.journey.delivered())
-  claim result.reaction == listener.last_reaction()
+  claim result.reaction == listener.last_reaction() and result.sender == listener.sister.other()
 
   journey = relay.carry(scene, route)
   listener.hear(journey.delivered())
@@ -52,6 +59,7 @@ fn dance(
   edit rng: random.Rng,
 ) -> List<Guest> {
   require not seated.side(side).is_empty()
+  claim went_dancing(result, side, old seated, seated)
   claim seated.guest_count() < old seated.guest_count()
   claim seated.side(side.other()) == (old seated).side(side.other())
   claim if courses_left == 0 { seated.side(side).is_empty() }
@@ -61,8 +69,14 @@ fn dance(
   turns = 1 + if is_only_side { courses_left } else { courses_left / 2 }
   count = max(1, (seated.side(side).size + turns / 2) / turns)
   var dancers = List<Guest>()
-  for _ in 0..count {
-    dancers.push(seated.excuse(side, rng.below(seated.side(side).size)))
+  for gone in 0..count {
+    invariant dancers.size == gone and seated.side(side).size == (old seated).side(side).size - gone
+    invariant is_left_by(dancers, (old seated).side(side), seated.side(side))
+    invariant every dancer in dancers { (old seated).side(side).has(dancer) }
+
+    chair = rng.below(seated.side(side).size)
+    proof one_more_leaves((old seated).side(side), dancers, seated.side(side), chair)
+    dancers.push(seated.excuse(side, chair))
   }
 
   dancers
@@ -84,6 +98,15 @@ pub fn Evening.play(seating: Seating, seed: Int) -> Evening {
     }
 
     invariant if number == Course.all.size { seated.guest_count() == 0 }
+    invariant exchanges.size == number and second.sister == first.sister.other()
+    invariant if number == 0 {
+      seated == seating
+    } else {
+      exchanges[0].seated == seating and leaves(exchanges[number - 1], seated)
+    }
+
+    invariant every at in 1..number { leaves(exchanges[at - 1], exchanges[at].seated) }
+    invariant every past in exchanges { is_routed(past) }
 
     if seated.guest_count() == 0 { break }
     whim = first_whim + 2 * number
@@ -109,9 +132,8 @@ fn converse(
   course: Course,
   whim: Size,
 ) -> Exchange {
-  claim result.seated == seated and result.side == seated.side_for(speaker.sister)
-  claim went_by(result.remark, seated.route(result.side, speaker.sister))
-  claim went_by(result.reply, seated.route(result.side, listener.sister))
+  proved require listener.sister == speaker.sister.other() and seated.guest_count() > 0
+  claim result.seated == seated and result.remark.sender == speaker.sister and is_routed(result)
   claim result.remark.journey.scene.remark == (old speaker).open()
   claim result.reply.journey.scene.remark == listener.reply()
   claim only_heard(old listener, listener, result.remark.journey.delivered())

@@ -115,6 +115,8 @@ pub fn Side.other(self) -> Side {
 
 pub fn Seating.guest_count(self) -> Int { @window.size + @band.size }
 
+pub spec fn Seating.seats(self, guest: Guest) -> Bool { @window.has(guest) or @band.has(guest) }
+
 // An aunt turns to her left, unless there's nobody left on that side.
 pub fn Seating.side_for(self, sender: Sister) -> Side {
   claim if @guest_count() > 0 { not @side(result).is_empty() }

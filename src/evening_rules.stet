@@ -1,0 +1,101 @@
+// The terms that an evening's claims use, and the rules that follow from those claims.
+part of evening
+
+// Whether `after` is `before` without the dancers, with everyone else in the same order.
+spec fn is_left_by(dancers: [Guest], before: [Guest], after: [Guest]) -> Bool {
+  after == before.filter(guest => not dancers.has(guest))
+}
+
+// Whether some of the guests on `side` went to dance, and just they gave up their chairs.
+spec fn went_dancing(dancers: [Guest], side: Side, before: Seating, after: Seating) -> Bool {
+  not dancers.is_empty()
+    and (every dancer in dancers { before.side(side).has(dancer) })
+    and is_left_by(dancers, before.side(side), after.side(side))
+    and after.side(side.other()) == before.side(side.other())
+    and after.guest_count() == before.guest_count() - dancers.size
+}
+
+// Whether just the guests on `route` carried this message, in that order.
+spec fn went_by(delivery: Delivery, route: [Guest]) -> Bool {
+  delivery.journey.hops.size == route.size
+    and every at, hop in delivery.journey.hops { hop.guest == route[at] }
+}
+
+// Whether `after` is the table as this exchange's dancers left it.
+spec fn leaves(exchange: Exchange, after: Seating) -> Bool {
+  went_dancing(exchange.dancers, exchange.side, exchange.seated, after)
+}
+
+spec fn leaves_nobody(exchange: Exchange) -> Bool {
+  exchange.seated.side(exchange.side.other()).is_empty()
+    and exchange.dancers.size == exchange.seated.guest_count()
+    and every guest in exchange.seated.side(exchange.side) { exchange.dancers.has(guest) }
+}
+
+// Whether the remark went the way that its sender turns, and her sister's reply came back by it.
+spec fn is_routed(exchange: Exchange) -> Bool {
+  Exchange { seated, side, remark, reply, .. } = exchange
+  side == seated.side_for(remark.sender)
+    and not seated.side(side).is_empty()
+    and reply.sender == remark.sender.other()
+    and went_by(remark, seated.route(side, remark.sender))
+    and went_by(reply, seated.route(side, reply.sender))
+}
+
+spec fn has_carried(guest: Guest, exchange: Exchange) -> Bool {
+  (any hop in exchange.remark.journey.hops { hop.guest == guest })
+    or (any hop in exchange.reply.journey.hops { hop.guest == guest })
+}
+
+// Whether this guest went to dance before the exchange at `at`.
+spec fn has_left(guest: Guest, evening: Evening, at: Int) -> Bool {
+  any exchange in evening.exchanges[..at] { exchange.dancers.has(guest) }
+}
+
+// No message is touched by a stranger, or by anyone who's on the dance floor.
+pub proof fn carriers_are_present(evening: Evening, at: Int, guest: Guest) {
+  require 0 <= at < evening.exchanges.size, has_carried(guest, evening.exchanges[at])
+  claim evening.seating.seats(guest) and not has_left(guest, evening, at)
+
+  seated_until_dancing(evening, at, guest)
+}
+
+// The sisters never have to speak for themselves while any guest is still at the table.
+pub proof fn everyone_leaves_first(evening: Evening, guest: Guest) {
+  require evening.seating.seats(guest)
+  claim has_left(guest, evening, evening.exchanges.size)
+
+  if not evening.exchanges.is_empty() {
+    seated_until_dancing(evening, evening.exchanges.size - 1, guest)
+  }
+}
+
+proof fn seated_until_dancing(evening: Evening, at: Int, guest: Guest) {
+  require 0 <= at < evening.exchanges.size
+  claim evening.exchanges[at].seated.seats(guest)
+    == (evening.seating.seats(guest) and not has_left(guest, evening, at))
+
+  if at > 0 { seated_until_dancing(evening, at - 1, guest) }
+}
+
+proof fn one_more_leaves(guests: [Guest], dancers: [Guest], staying: [Guest], chair: Int) {
+  require is_left_by(dancers, guests, staying), staying.all_distinct(guest => guest)
+  require 0 <= chair < staying.size
+  claim is_left_by(dancers + [staying[chair]], guests, staying[..chair] + staying[chair + 1..])
+
+  dancer = staying[chair]
+  (nearer, further) = (staying[..chair], staying[chair + 1..])
+  leaves_in_turn(guests, dancers, dancer)
+  filter_all(nearer, guest => guest != dancer)
+  filter_all(further, guest => guest != dancer)
+  prove staying == nearer + [dancer] + further
+  filter_join(nearer + [dancer], further, guest => guest != dancer)
+  filter_join(nearer, [dancer], guest => guest != dancer)
+}
+
+proof fn leaves_in_turn(guests: [Guest], dancers: [Guest], dancer: Guest) {
+  claim guests.filter(guest => not (dancers + [dancer]).has(guest))
+    == guests.filter(guest => not dancers.has(guest)).filter(guest => guest != dancer)
+
+  if not guests.is_empty() { leaves_in_turn(guests[..guests.size - 1], dancers, dancer) }
+}
