@@ -47,6 +47,9 @@ pub spec fn only_heard(before: Aunt, after: Aunt, message: Message) -> Bool {
       == (before.sister, before.temper, before.grievances)
 }
 
+// The aunt as she was when only the first `count` messages had reached her.
+pub spec fn Aunt.after(self, count: Int) -> Aunt { Aunt { ..self, heard: @heard[..count] } }
+
 pub fn Aunt.hear(edit self, message: Message) {
   claim only_heard(old self, self, message)
 

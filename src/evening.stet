@@ -40,6 +40,11 @@ pub type Evening {
   // Each message goes through just those who are seated on its side, in order.
   claim every exchange in @exchanges { is_routed(exchange) }
 
+  // The sisters take turns to begin, and each knows only what has been delivered to her so far.
+  claim @second.sister == @first.sister.other()
+  claim @first.heard.size == @exchanges.size and @second.heard.size == @exchanges.size
+  claim every at, exchange in @exchanges { is_played_by(exchange, at, @first, @second) }
+
 fn send(scene: Scene, route: [Guest], edit listener: Aunt) -> Delivery {
   claim went_by(result, route) and result.journey.scene == scene
   claim only_heard(old listener, listener, result.journey.delivered())
@@ -107,6 +112,8 @@ pub fn Evening.play(seating: Seating, seed: Int) -> Evening {
 
     invariant every at in 1..number { leaves(exchanges[at - 1], exchanges[at].seated) }
     invariant every past in exchanges { is_routed(past) }
+    invariant first.heard.size == number and second.heard.size == number
+    invariant every at, past in exchanges { is_played_by(past, at, first, second) }
 
     if seated.guest_count() == 0 { break }
     whim = first_whim + 2 * number
@@ -136,6 +143,8 @@ fn converse(
   claim result.seated == seated and result.remark.sender == speaker.sister and is_routed(result)
   claim result.remark.journey.scene.remark == (old speaker).open()
   claim result.reply.journey.scene.remark == listener.reply()
+  claim result.remark.reaction == listener.last_reaction()
+  claim result.reply.reaction == speaker.last_reaction()
   claim only_heard(old listener, listener, result.remark.journey.delivered())
   claim only_heard(old speaker, speaker, result.reply.journey.delivered())
 

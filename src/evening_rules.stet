@@ -42,6 +42,21 @@ spec fn is_routed(exchange: Exchange) -> Bool {
     and went_by(reply, seated.route(side, reply.sender))
 }
 
+// Whether the exchange at `at` is just what these two would say and feel, going by what had been
+// delivered to each of them by then.
+spec fn is_played_by(exchange: Exchange, at: Int, first: Aunt, second: Aunt) -> Bool {
+  (speaker, listener) = if at % 2 == 0 { (first, second) } else { (second, first) }
+  Exchange { remark, reply, .. } = exchange
+  0 <= at < min(speaker.heard.size, listener.heard.size)
+    and remark.sender == speaker.sister
+    and remark.journey.scene.remark == speaker.after(at).open()
+    and listener.heard[at] == remark.journey.delivered()
+    and remark.reaction == listener.after(at + 1).last_reaction()
+    and reply.journey.scene.remark == listener.after(at + 1).reply()
+    and speaker.heard[at] == reply.journey.delivered()
+    and reply.reaction == speaker.after(at + 1).last_reaction()
+}
+
 spec fn has_carried(guest: Guest, exchange: Exchange) -> Bool {
   (any hop in exchange.remark.journey.hops { hop.guest == guest })
     or (any hop in exchange.reply.journey.hops { hop.guest == guest })
