@@ -27,8 +27,11 @@ pub type Aunt {
   pub readonly grievances: List<Topic>,  // in the order that she means to raise them
   pub readonly heard: List<Message> = [],
 }
+  claim every topic in @grievances { topic.holder == @sister }
 
 pub fn Aunt.new(sister: Sister, edit rng: random.Rng) -> Aunt {
+  claim result.sister == sister and result.heard.is_empty()
+
   var grievances = Topic.all.filter(topic => topic.holder == sister)
   rng.shuffle(edit grievances)
   temper: Temper = match rng.below(10) {
@@ -57,6 +60,8 @@ pub fn Aunt.hear(edit self, message: Message) {
 }
 
 fn endearment_warmth(message: Message) -> Int {
+  claim result >= 0 and (result > 0) == is_flattering(message)
+
   message.additions.sum(addition => if addition is :endearment(_) { addition.warmth() } else { 0 })
 }
 
@@ -68,9 +73,19 @@ table feeling_of(warmth: Int) -> Feeling {
   else    => :melted
 }
 
+spec fn is_flattering(message: Message) -> Bool {
+  any addition in message.additions { addition is :endearment(_) }
+}
+
 // How she took the message at `at`. She believes only the first endearment of the evening.
 pub fn Aunt.reaction(self, at: Size) -> Reaction {
   require at < @heard.size
+  claim result.doubts
+    == (is_flattering(@heard[at]) and any earlier in @heard[..at] { is_flattering(earlier) })
+
+  // She takes everything else at its face value, rumors and all.
+  claim result.doubts or result.warmth == @heard[at].warmth()
+  claim (result.feeling == :baffled) == @heard[at].is_misheard
 
   message = @heard[at]
   flattery = endearment_warmth(message)
@@ -95,6 +110,7 @@ pub fn Aunt.warmth(self) -> Int {
 pub fn Aunt.stance(self) -> Stance {
   claim if @temper == :granite { result != :ready }
   claim if result == :ready { @warmth() > 0 }
+  claim if @heard.is_empty() { result == :wavering }
 
   warmth = @warmth()
   if @temper.pride is some(pride) and warmth >= pride { return :ready }
@@ -103,6 +119,8 @@ pub fn Aunt.stance(self) -> Stance {
 
 // Raises her next grievance. She hears one message a course, and opens every other course.
 pub fn Aunt.open(self) -> Remark {
+  claim result.topic.holder == @sister and not result.is_misheard
+
   topic = @grievances[@heard.size / 2]
   if @stance() == :ready { return Remark { topic, tone: :overture, look: :hopeful } }
   Remark { topic, tone: :jab, look: if topic.grievance().is_raw { :tearful } else { :smug } }

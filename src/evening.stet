@@ -44,6 +44,8 @@ pub type Evening {
   claim @second.sister == @first.sister.other()
   claim @first.heard.size == @exchanges.size and @second.heard.size == @exchanges.size
   claim every at, exchange in @exchanges { is_played_by(exchange, at, @first, @second) }
+  claim @finale.is_between(@first, @second)
+  claim if @second.temper == :granite { @finale.answer.outcome != :peace }
 
 fn send(scene: Scene, route: [Guest], edit listener: Aunt) -> Delivery {
   claim went_by(result, route) and result.journey.scene == scene
@@ -89,7 +91,8 @@ fn dance(
 
 // Luck is drawn in the same way whoever sits where. So two seatings can be compared on one seed.
 pub fn Evening.play(seating: Seating, seed: Int) -> Evening {
-  claim if result.second.temper == :granite { result.finale.answer.outcome != :peace }
+  claim if seating.guest_count() == 0 { result.finale.answer.outcome == :truce }
+  claim result.seating == seating
 
   var rng = random.stream(seed, 1)
   opener = Sister.all[rng.below(2)]

@@ -41,14 +41,25 @@ pub type Finale {
   pub readonly answer: Answer,
 }
 
+// Whether this is how it ends for two sisters who have heard just what these two have.
+pub spec fn Finale.is_between(self, first: Aunt, second: Aunt) -> Bool {
+  first.grievances.first() == @topic
+    and @opening == opening_for(first.stance())
+    and @answer == answer_to(@opening, second.stance())
+}
+
 pub fn Finale.between(first: Aunt, second: Aunt, seated: Seating) -> Finale {
   // They would never do it while there was anybody to do it for them.
   proved require seated.guest_count() == 0
+  claim result.is_between(first, second)
 
   // Peace has to be earned by what reached them, and can't be had from granite.
   claim if result.answer.outcome == :peace {
     first.stance() != :cold and second.warmth() > 0 and second.temper != :granite
   }
+
+  // If nothing has been passed on, nothing has been mended or made worse.
+  claim if first.heard.is_empty() and second.heard.is_empty() { result.answer.outcome == :truce }
 
   opening = opening_for(first.stance())
   Finale { topic: first.grievances[0], opening, answer: answer_to(opening, second.stance()) }
