@@ -89,14 +89,29 @@ fn dance(
   dancers
 }
 
-// Luck is drawn in the same way whoever sits where. So two seatings can be compared on one seed.
-pub fn Evening.play(seating: Seating, seed: Int) -> Evening {
-  claim if seating.guest_count() == 0 { result.finale.answer.outcome == :truce }
-  claim result.seating == seating
+// The aunts as they come in, and the luck that's left for the dinner.
+data Arrival { first: Aunt, second: Aunt, rng: random.Rng }
+
+// This isn't told who sits where. So two seatings can be compared on one seed.
+fn arrive(seed: Int) -> Arrival {
+  claim result.second.sister == result.first.sister.other()
+  claim result.first.heard.is_empty() and result.second.heard.is_empty()
 
   var rng = random.stream(seed, 1)
   opener = Sister.all[rng.below(2)]
-  var first = Aunt.new(opener, edit rng), second = Aunt.new(opener.other(), edit rng)
+  first = Aunt.new(opener, edit rng)
+  second = Aunt.new(opener.other(), edit rng)
+  Arrival { first, second, rng }
+}
+
+pub fn Evening.play(seating: Seating, seed: Int) -> Evening uses nothing {
+  claim if seating.guest_count() == 0 { result.finale.answer.outcome == :truce }
+  claim result.seating == seating
+  claim result.first.after(0) == arrive(seed).first
+    and result.second.after(0) == arrive(seed).second
+
+  arrival = arrive(seed)
+  var first = arrival.first, second = arrival.second, rng = copy arrival.rng
   first_whim = rng.below(1000)
 
   var seated = seating, exchanges = List<Exchange>()
@@ -115,6 +130,7 @@ pub fn Evening.play(seating: Seating, seed: Int) -> Evening {
 
     invariant every at in 1..number { leaves(exchanges[at - 1], exchanges[at].seated) }
     invariant every past in exchanges { is_routed(past) }
+    invariant first.after(0) == arrive(seed).first and second.after(0) == arrive(seed).second
     invariant first.heard.size == number and second.heard.size == number
     invariant every at, past in exchanges { is_played_by(past, at, first, second) }
 

@@ -122,3 +122,26 @@ test "on a granite evening, no seating brings peace" (seed: Int, count: GuestCou
   evening = Evening.play(any_seating(seed, count), 2)
   expect evening.second.temper == :granite and evening.finale.answer.outcome != :peace
 }
+
+test "each aunt is unbending about one evening in ten, and either may begin" {
+  arrivals_by_seed = List.filled_by(2000, seed => arrive(seed))
+  expect 170 <= arrivals_by_seed.count(arrival => arrival.first.temper == :granite) <= 230
+  expect 170 <= arrivals_by_seed.count(arrival => arrival.second.temper == :granite) <= 230
+  expect 900 <= arrivals_by_seed.count(arrival => arrival.first.sister == :augusta) <= 1100
+}
+
+test "the band empties the same chairs, whoever is in them" (seed: Int, count: GuestCount) {
+  seating = any_seating(seed, count)
+  circle = seating.clockwise()
+  for swapped in swaps(seating) {
+    if swapped.clockwise().find(:aunt(:vivienne)) != circle.find(:aunt(:vivienne)) { continue }
+    expect emptied_chairs(Evening.play(swapped, seed))
+      == emptied_chairs(Evening.play(seating, seed))
+  }
+}
+
+// The chairs that were given up after each course, counted clockwise from Augusta's.
+fn emptied_chairs(evening: Evening) -> List<List<Int?>> {
+  circle = evening.seating.clockwise()
+  evening.exchanges.map(exchange => exchange.dancers.map(dancer => circle.find(:guest(dancer))))
+}

@@ -85,6 +85,93 @@ pub proof fn everyone_leaves_first(evening: Evening, guest: Guest) {
   }
 }
 
+// There are seeds on which no seating at all brings peace. evening.tests shows that some exist.
+pub proof fn no_seating_guarantees_peace(seating: Seating, seed: Int) {
+  require arrive(seed).second.temper == :granite
+  claim Evening.play(seating, seed).finale.answer.outcome != :peace
+}
+
+// Whether the same guests carried the remark at `at` on both evenings, in the same order.
+spec fn is_carried_alike(one: Evening, other: Evening, at: Int) -> Bool {
+  0 <= at < min(one.exchanges.size, other.exchanges.size)
+    and went_by(
+      other.exchanges[at].remark,
+      one.exchanges[at].remark.journey.hops.map(hop => hop.guest),
+    )
+}
+
+spec fn are_carried_alike(one: Evening, other: Evening) -> Bool {
+  one.exchanges.size == other.exchanges.size
+    and every at in 0..one.exchanges.size { is_carried_alike(one, other, at) }
+}
+
+// Any change to a seating changes who carries the messages, unless it only mirrors the table.
+pub proof fn seats_matter(one: Seating, other: Seating, seed: Int) {
+  require one != other, (one.window, one.band) != (other.band, other.window)
+  claim not are_carried_alike(Evening.play(one, seed), Evening.play(other, seed))
+
+  carriers_reveal_seats(Evening.play(one, seed), Evening.play(other, seed))
+}
+
+// The first remark shows who sits on one side, and the second who sits on the other.
+proof fn carriers_reveal_seats(one: Evening, other: Evening) {
+  require one.first.sister == other.first.sister
+  claim if are_carried_alike(one, other) {
+    one.seating == other.seating
+      or (one.seating.window, one.seating.band) == (other.seating.band, other.seating.window)
+  }
+
+  if not are_carried_alike(one, other) or one.exchanges.is_empty() { return }
+  same_side(one, other, 0)
+  second_side(one)
+  second_side(other)
+  if one.exchanges.size > 1 { same_side(one, other, 1) }
+}
+
+proof fn same_side(one: Evening, other: Evening, at: Int) {
+  require one.first.sister == other.first.sister, is_carried_alike(one, other, at)
+  claim one.exchanges[at].seated.side(one.exchanges[at].side)
+    == other.exchanges[at].seated.side(other.exchanges[at].side)
+
+  (here, there) = (one.exchanges[at], other.exchanges[at])
+  prove here.remark.sender == there.remark.sender
+  prove here.seated.route(here.side, here.remark.sender)
+    == there.seated.route(there.side, here.remark.sender)
+  same_route(here.seated, here.side, there.seated, there.side, here.remark.sender)
+}
+
+proof fn same_route(one: Seating, side: Side, other: Seating, other_side: Side, sender: Sister) {
+  require one.route(side, sender) == other.route(other_side, sender)
+  claim one.side(side) == other.side(other_side)
+
+  size = one.side(side).size
+  prove every at in 0..size {
+    one.side(side)[at]
+      == one.route(side, sender)[if sender == :augusta { at } else { size - 1 - at }]
+  }
+
+  prove every at in 0..size {
+    other.side(other_side)[at]
+      == other.route(other_side, sender)[if sender == :augusta { at } else { size - 1 - at }]
+  }
+}
+
+// The second remark goes by the side that hasn't been used yet, if anybody sits there.
+proof fn second_side(evening: Evening) {
+  require not evening.exchanges.is_empty()
+
+  spec used = evening.exchanges[0].side
+  spec unused = evening.seating.side(used.other())
+  claim unused.is_empty() or evening.exchanges.size > 1
+  claim if evening.exchanges.get(1) is some(next) {
+    if unused.is_empty() {
+      next.side == used and evening.seating.side(used).has(next.seated.side(used)[0])
+    } else {
+      next.side == used.other() and next.seated.side(next.side) == unused
+    }
+  }
+}
+
 proof fn seated_until_dancing(evening: Evening, at: Int, guest: Guest) {
   require 0 <= at < evening.exchanges.size
   claim evening.exchanges[at].seated.seats(guest)
