@@ -10,7 +10,7 @@ import ./pen { Pen, listed }
 import ./postscript { add_postscripts }
 import ./seating { Seating, Side }
 
-pub fn letter(evening: Evening, seed: Int) -> Text {
+pub fn letter(evening: Evening, seed: Int) -> Text uses nothing {
   var pen = Pen.new(seed)
   pen.paragraph("Dearest Nell,")
   greet(edit pen, evening)

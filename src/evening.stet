@@ -37,6 +37,10 @@ pub type Evening {
   claim every at in 1..@exchanges.size { leaves(@exchanges[at - 1], @exchanges[at].seated) }
   claim if @exchanges.last() is some(last) { leaves_nobody(last) }
 
+  // There's one exchange to a course, in the menu's order.
+  claim @exchanges.size <= Course.all.size
+  claim every at, exchange in @exchanges { is_during(exchange, at) }
+
   // Each message goes through just those who are seated on its side, in order.
   claim every exchange in @exchanges { is_routed(exchange) }
 
@@ -129,7 +133,7 @@ pub fn Evening.play(seating: Seating, seed: Int) -> Evening uses nothing {
     }
 
     invariant every at in 1..number { leaves(exchanges[at - 1], exchanges[at].seated) }
-    invariant every past in exchanges { is_routed(past) }
+    invariant every at, past in exchanges { is_during(past, at) and is_routed(past) }
     invariant first.after(0) == arrive(seed).first and second.after(0) == arrive(seed).second
     invariant first.heard.size == number and second.heard.size == number
     invariant every at, past in exchanges { is_played_by(past, at, first, second) }
@@ -160,6 +164,7 @@ fn converse(
 ) -> Exchange {
   proved require listener.sister == speaker.sister.other() and seated.guest_count() > 0
   claim result.seated == seated and result.remark.sender == speaker.sister and is_routed(result)
+  claim is_during(result, Int(course))
   claim result.remark.journey.scene.remark == (old speaker).open()
   claim result.reply.journey.scene.remark == listener.reply()
   claim result.remark.reaction == listener.last_reaction()

@@ -32,6 +32,13 @@ spec fn leaves_nobody(exchange: Exchange) -> Bool {
     and every guest in exchange.seated.side(exchange.side) { exchange.dancers.has(guest) }
 }
 
+// Whether both messages were sent during the course at `at` on the menu.
+spec fn is_during(exchange: Exchange, at: Int) -> Bool {
+  Int(exchange.course) == at
+    and exchange.remark.journey.scene.course == exchange.course
+    and exchange.reply.journey.scene.course == exchange.course
+}
+
 // Whether the remark went the way that its sender turns, and her sister's reply came back by it.
 spec fn is_routed(exchange: Exchange) -> Bool {
   Exchange { seated, side, remark, reply, .. } = exchange

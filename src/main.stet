@@ -25,6 +25,9 @@ Options is cli.Cli {
 type SameFile {}
 
 fn run(options: Options) {
+  // Only the seed is left to chance, and only if none was given.
+  claim if options.seed is not none { Random.below never called }
+
   if options.guests { return io.write_stdout(cast.guest_list()) }
 
   seed = options.seed else Random.below(1_000_000)

@@ -1,5 +1,6 @@
 // These tests run the real main on a simulated machine.
 import server/scenarios { CommandResult, read_file, run_command }
+import ./tables { GuestCount, any_seating }
 
 fn with_tool(scene: fn()) { scenarios.run(main, autostart: false, scene) }
 
@@ -30,6 +31,34 @@ test "the last line repeats a risked evening" with scenarios {
     first = run_command("")
     command = first.stdout.lines().last() else panic("there's a letter")
     expect first.exit_code == 0 and run_command(command.trim_prefix("kindly ")) == first
+  })
+}
+
+test "the letter and the picture are of the evening that was asked for" (
+  seed: Int,
+  count: GuestCount,
+) with scenarios {
+  plan = any_seating(seed, count)
+  evening = Evening.play(plan, seed)
+  with_tool(() => {
+    command = "--seed {seed} {plan.names()}"
+    expected =
+      "{chronicle.letter(evening, seed)}\n\nTo have this evening again:\nkindly {command}\n"
+    expect run_command("{command} --picture table.svg") == CommandResult { stdout: expected }
+    expect read_file("table.svg") == picture(evening)
+  })
+}
+
+test "a bad command line exits with 2, and a picture that can't be saved with 1" with scenarios {
+  with_tool(() => {
+    for (command, code) in [
+      ("--seed soup", 2),
+      ("--swap otto", 2),
+      ("--picture nowhere/t.svg", 1),
+    ] {
+      outcome = run_command(command)
+      expect outcome.exit_code == code and outcome.stdout == "" and outcome.stderr != ""
+    }
   })
 }
 

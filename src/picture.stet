@@ -13,7 +13,7 @@ const caption_columns = 68.0
 // `depth` is how far the drawing reaches below the middle of its table.
 type Panel { drawing: Html, depth: Int }
 
-pub fn picture(evening: Evening) -> Text {
+pub fn picture(evening: Evening) -> Text uses nothing {
   var panels = evening.exchanges.map(exchange => course_panel(exchange, evening))
   panels.push(finale_panel(evening))
 

@@ -61,7 +61,7 @@ pub fn Seating.parse(names: [Text]) -> Seating { Seating.of(names.map(name => pe
 // No dinner is complete without these three. Five of the others join them.
 const regulars: List<Guest> = [:otto, :lucian, :pip]
 
-pub fn Seating.risk(seed: Int) -> Seating {
+pub fn Seating.risk(seed: Int) -> Seating uses nothing {
   var rng = random.new(seed)
   var guests = regulars + rng.sample(Guest.all.filter(guest => not regulars.has(guest)), 5)
   prove guests.all_distinct(guest => guest)
