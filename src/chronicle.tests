@@ -1,3 +1,6 @@
+import ./aunt { Reaction }
+import ./message { Message }
+import ./reading { guests_named, paragraphs, phrasings, sisters_named }
 import ./tables { GuestCount, any_seating }
 
 // The blocks of text that are indented, each with its lines joined and its indent.
@@ -53,4 +56,125 @@ test "the letter is tidy" (seed: Int, count: GuestCount) {
   expect page.lines().all(line => line.size <= pen.width and line == line.trim_end())
   expect page.bytes.is_ascii() and not page.contains("%")
   expect page.count("\"") % 2 == 0
+}
+
+// What the letter says about one message.
+data Passage { sending: Text, journey: Text, arrival: Text }
+
+// What the letter says about one course.
+data Chapter { dish: Text, story: Text, remark: Passage, reply: Passage, dance: Text }
+
+fn chapter_on(course: Course, page: Str) -> Chapter {
+  blocks = paragraphs(page)
+  heading = blocks.find("THE {course.name.upper_ascii()}") else panic("a course is missing")
+  [opening, story, outward, turn, homeward, arrival, dance, next, ..] = blocks[heading + 1..] else {
+    panic("a course is cut short")
+  }
+
+  expect next.starts_with("THE ") or next.starts_with("Having run out of relations")
+  dish =
+    course.dishes().first_where(each => opening.starts_with(each)) else panic("it's off the menu")
+
+  // One paragraph has both the remark's arrival and, as its last "She", the sending of the reply.
+  (narration, _) = turn.cut_text(" \"Tell her ")
+  reply_sending = narration.split_text(" She ").last() else panic("she doesn't reply")
+  at = narration.size - reply_sending.size - "She ".size
+  Chapter {
+    dish,
+    story,
+    remark: Passage {
+      sending: opening[dish.size + 1..],
+      journey: outward,
+      arrival: turn[..at - 1],
+    },
+    reply: Passage { sending: turn[at..], journey: homeward, arrival },
+    dance,
+  }
+}
+
+// Calls `check` with each message of an evening, and what the letter says about it.
+fn for_each_passage(seed: Int, count: GuestCount, check: fn(Exchange, Delivery, Passage)) {
+  evening = Evening.play(any_seating(seed, count), seed)
+  page = letter(evening, seed)
+  for exchange in evening.exchanges {
+    chapter = chapter_on(exchange.course, page)
+    check(exchange, exchange.remark, chapter.remark)
+    check(exchange, exchange.reply, chapter.reply)
+  }
+}
+
+test "an aunt speaks to her nearest neighbor, and the letter follows it from there" (
+  seed: Int,
+  count: GuestCount,
+) {
+  for_each_passage(seed, count, (exchange, delivery, passage) => {
+    route = exchange.seated.route(exchange.side, delivery.sender)
+    expect guests_named(passage.sending) == [route[0]]
+    expect guests_named(passage.journey) == route
+
+    speaker = if delivery == exchange.remark { delivery.sender.first_name } else { "She" }
+    remark = delivery.journey.scene.remark
+    expect passage.sending.starts_with("{speaker} ")
+    expect phrasings((edit pen) => manner(edit pen, remark.look))
+      .any(look => passage.sending.ends_with(", {look}. \"{remark.words()}\""))
+  })
+}
+
+// Everything that could be said of how this listener took this message: a feeling, with any of the
+// afterthoughts that go with it.
+fn receptions(listener: Sister, heard: Message, reaction: Reaction) -> List<Text> {
+  bare = Message { ..heard, gist: :inquiry, additions: [] }
+  feelings = phrasings((edit pen) => reception(edit pen, listener, bare, Reaction {
+    ..reaction,
+    doubts: false,
+  }))
+
+  afterthoughts = phrasings((edit pen) => {
+    told = reception(edit pen, listener, heard, reaction)
+    feelings.filter_map(feeling => told.strip_prefix(feeling)).join("")
+  })
+
+  feelings.flat_map(feeling => afterthoughts.map(more => feeling + more))
+}
+
+test "the letter shows the listener reacting, to the words as they were delivered" (
+  seed: Int,
+  count: GuestCount,
+) {
+  for_each_passage(seed, count, (_, delivery, passage) => {
+    listener = delivery.sender.other()
+    heard = delivery.journey.delivered()
+    expect passage.journey.ends_with("\"{heard.words()}\"")
+    expect sisters_named(passage.arrival) == [listener]
+    expect receptions(listener, heard, delivery.reaction).has(passage.arrival)
+  })
+}
+
+test "an aunt is puzzled by what Ida heard, and not by what was said" {
+  page = letter(Evening.play(Seating.of([:guest(:ida)]), 8), 8)
+  soup = chapter_on(:soup, page).remark
+  expect soup.sending.starts_with("Augusta") and soup.sending.contains("Mother's jasmine")
+  expect soup.arrival.starts_with("Vivienne") and soup.arrival.contains("Mother's jazzman")
+}
+
+test "the letter says who left to dance, and who was still there for the next course" (
+  seed: Int,
+  count: GuestCount,
+) {
+  evening = Evening.play(any_seating(seed, count), seed)
+  page = letter(evening, seed)
+  for at, exchange in evening.exchanges {
+    next_table = evening.exchanges.get(at + 1)?.seated else any_seating(seed, 0)
+    staying = next_table.side(exchange.side)
+    dance = chapter_on(exchange.course, page).dance
+    (leaving, some(left)) = dance.cut_text(
+      if staying.is_empty() { " There was nobody left" } else { " That left" }
+    ) else {
+      panic("it doesn't say who stayed")
+    }
+
+    expect guests_named(leaving) == exchange.dancers
+    expect guests_named(left) == staying
+    expect left.ends_with(" on the {exchange.side.name} side.")
+  }
 }
