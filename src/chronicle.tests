@@ -178,3 +178,35 @@ test "the letter says who left to dance, and who was still there for the next co
     expect left.ends_with(" on the {exchange.side.name} side.")
   }
 }
+
+test "the letter goes round the table, and then through the courses in order" (
+  seed: Int,
+  count: GuestCount,
+) {
+  evening = Evening.play(any_seating(seed, count), seed)
+  page = letter(evening, seed)
+  blocks = paragraphs(page)
+  headings = blocks.filter(block => block.starts_with("THE "))
+  expect headings
+    == evening.exchanges.map(exchange => "THE {exchange.course.name.upper_ascii()}")
+      + ["THE COFFEE"]
+
+  (preamble, _) = page.cut_text(headings[0])
+  (window, band) = preamble.cut_text("On the band side")
+  expect guests_named(window) == evening.seating.window
+  expect guests_named(band else "") == evening.seating.band.reversed()
+  expect blocks.has("{entrance(evening.first)} {entrance(evening.second)}")
+
+  for exchange in evening.exchanges {
+    story = exchange.remark.journey.scene.remark.topic.grievance().story
+    expect [chapter_on(exchange.course, page).story] == paragraphs("({story})")
+  }
+}
+
+test "an aunt's entrance gives away an unbending mood, and no other" (seed: Int) {
+  aunt = Evening.play(Seating.risk(seed), seed).first
+  told = entrance(aunt)
+  expect sisters_named(told) == [aunt.sister]
+  expect (told.contains("wouldn't bend") or told.contains("Lady Macbeth"))
+    == (aunt.temper == :granite)
+}

@@ -1,0 +1,40 @@
+import ./history { Tone, Topic }
+import ./message { Remark }
+import ./reading { phrasings }
+
+// Everything that could be said about the last guest on this route.
+fn asides_on(route: [Guest], topic: Topic = :piano, tone: Tone = :jab) -> List<Text> {
+  scene = Scene { remark: Remark { topic, tone, look: :smug }, course: :soup, whim: 0 }
+  hop = relay.carry(scene, route).hops[route.size - 1]
+  phrasings((edit pen) => aside(edit pen, hop, scene))
+}
+
+fn tells(route: [Guest], sign: Str) -> Bool { asides_on(route).any(each => each.contains(sign)) }
+
+test "an aside says what the guest did this time" {
+  expect tells([:pip, :otto], "as far as the part about how she looked")
+  expect tells([:dolores, :otto], "as far as the gossip")
+  expect tells([:felix, :otto], "as far as the poetry")
+  expect tells([:barnaby, :otto], "as far as the part about food")
+  expect tells([:otto], "lost the ending")
+  expect tells([:ambrose, :otto], "lost the middle")
+  expect tells([:juno, :lucian, :otto], "nothing left in it to lose")
+  expect tells([:juno, :dolores, :lucian], "unconfirmed reports")
+  expect tells([:ambrose, :lucian], "polite inquiry")
+  expect tells([:ambrose, :otto, :lucian], "waved it through")
+  expect tells([:ida], "got it wrong")
+  expect tells([:ambrose], "very much worse")
+  expect tells([:lucian, :ambrose], "contrite heart")
+  expect tells([:juno, :prudence], "read it back")
+  expect tells([:pip, :prudence], "hearsay")
+  expect tells([:prudence], "verbatim")
+}
+
+test "Lucian is said to drop the word that he did drop" {
+  (topic, tone) = (each(Topic.all), each(Tone.all))
+  line = topic.line(tone)
+  for sentence in asides_on([:lucian], topic, tone) {
+    [_, word, _] = sentence.split('"').list() else panic("he's quoted once")
+    expect line.words.relayed.count(word) == line.softened().count(word) + 1
+  }
+}
