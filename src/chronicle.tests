@@ -210,3 +210,12 @@ test "an aunt's entrance gives away an unbending mood, and no other" (seed: Int)
   expect (told.contains("wouldn't bend") or told.contains("Lady Macbeth"))
     == (aunt.temper == :granite)
 }
+
+test "the letter ends with the finale, the signature and the postscripts" (seed: Int) {
+  evening = Evening.play(Seating.risk(seed), seed)
+  var notes = Pen.new(seed)
+  add_postscripts(edit notes, evening)
+  (_, coffee) = letter(evening, seed).cut_text("THE COFFEE")
+  expect notes.page.starts_with("P.S. ")
+  expect coffee is some(ending) and ending.ends_with("Hester\n\n{notes.page}")
+}

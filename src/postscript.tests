@@ -1,5 +1,6 @@
-import ./cast { Person }
+import ./cast { Person, Sister }
 import ./message { Remark }
+import ./reading { guests_named, sisters_named }
 import ./relay { Scene }
 import ./seating { Seating }
 import ./tables { GuestCount, any_seating }
@@ -25,4 +26,81 @@ test "a gossip on her own is blamed, and her rumor is traced to her" {
   evening = Evening.play(Seating.of([:guest(:dolores)]), 1)
   expect credits(evening) == "Dolores did the most harm, and can wait for a card."
   expect false_belief(evening) is some(belief) and belief.contains("Dolores")
+}
+
+// How much kinder all the messages were for having this guest on their route.
+fn good_done(guest: Guest, evening: Evening) -> Int {
+  var total = 0
+  for exchange in evening.exchanges {
+    for sent in [exchange.remark, exchange.reply] {
+      var route = exchange.seated.route(exchange.side, sent.sender)
+      total += relay.carry(sent.journey.scene, route).delivered().warmth()
+      route.retain(each => each != guest)
+      total -= relay.carry(sent.journey.scene, route).delivered().warmth()
+    }
+  }
+
+  total
+}
+
+test "the thanks go to whoever did most good, and the blame to whoever did most harm" (
+  seed: Int,
+  count: GuestCount,
+) {
+  evening = Evening.play(any_seating(seed, count), seed)
+  scores = Guest.all.map(guest => good_done(guest, evening)).sorted()
+  (lowest, highest) = (scores[0], scores[scores.size - 1])
+  note = credits(evening) else ""
+  expect note.starts_with("Send some cake") == (highest >= 2)
+  expect note.ends_with("can wait for a card.") == (lowest <= -2)
+
+  var deserved = List<Int>()
+  if highest >= 2 { deserved.push(highest) }
+  if lowest <= -2 { deserved.push(lowest) }
+  expect guests_named(note).map(guest => good_done(guest, evening)) == deserved
+}
+
+test "an aunt is only left believing what reached her, and its inventor is named" (
+  seed: Int,
+  count: GuestCount,
+) {
+  evening = Evening.play(any_seating(seed, count), seed)
+  is_feud = evening.finale.answer.outcome == :feud
+
+  // Each invention that an aunt heard and believed, with who she is.
+  var believed = List<(Sister, Text)>()
+  for sent in evening.deliveries() {
+    for addition in sent.journey.delivered().additions {
+      fits = if is_feud {
+        addition is :rumor(_)
+      } else {
+        addition is :endearment(_) and not sent.reaction.doubts
+      }
+
+      if fits { believed.push((sent.sender.other(), addition.words())) }
+    }
+  }
+
+  note = false_belief(evening)
+  expect (note is none) == believed.is_empty()
+  if note is some(text) {
+    [believer, sister] = sisters_named(text) else panic("both are named")
+    [_, quoted, _] = text.split('"').list() else panic("the invention is quoted")
+    expect believed.has((believer, quoted)) and sister == believer.other()
+    expect guests_named(text) == [if is_feud { :dolores } else { :felix }]
+  }
+}
+
+test "the bride's plan is excused just when the last word goes to granite" (seed: Int) {
+  evening = Evening.play(Seating.risk(seed), seed)
+  advice = prospects(evening)
+  if evening.second.temper == :granite {
+    expect advice.starts_with("Don't blame") and sisters_named(advice) == [evening.second.sister]
+  } else {
+    expect advice.contains(match evening.finale.answer.outcome {
+      :peace => "Keep the seating plan"
+      :truce => "we might have done it"
+      :feud => "There is always the christening"
+    })
+  }
 }
