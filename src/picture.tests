@@ -1,3 +1,5 @@
+import math { pi, tau }
+import ./cast { Person }
 import ./seating { Seating }
 import ./tables { GuestCount, any_seating }
 
@@ -103,4 +105,124 @@ test "red stings and green soothes, as the key says" (warmth: Int) {
     - (color[3..5].parse_digits(16) else panic("it's hex"))
   expect (redness > 32) == (warmth < 0)
   expect (redness < -32) == (warmth > 1)
+}
+
+const separators = ascii_set(" ()AML")
+
+fn numbers_in(text: Str) -> List<F64> {
+  text.split_in(separators).filter_map(part => part.to_float())
+}
+
+// How far it is from one angle to another, going clockwise. In SVG, y grows downwards.
+fn turn_between(from: F64, to: F64) -> F64 { to - from - tau * ((to - from) / tau).floor() }
+
+fn Element.angle(self) -> F64 {
+  [x, y] = numbers_in(@get("transform")) else panic("it has a place")
+  y.atan2(x)
+}
+
+data NameTag { person: Person, angle: F64, is_faded: Bool }
+
+fn name_tags(panel: [Element]) -> List<NameTag> {
+  panel.filter(each => each.get("font-size") == "14").map(each => NameTag {
+    person: Person.from_name(each.text) else panic("it's somebody's name"),
+    angle: each.angle(),
+    is_faded: each.get("fill") != "#3b3229",
+  })
+}
+
+// Whose name a reader would take to go with something in this direction from the table's middle.
+fn nearest(tags: [NameTag], angle: F64) -> NameTag {
+  tags.max_by(tag => (tag.angle - angle).cos()) else panic("the aunts are always there")
+}
+
+test "everyone is drawn in their own place, and the chairs of those who have left are empty" (
+  seed: Int,
+  count: GuestCount,
+) {
+  evening = Evening.play(any_seating(seed, count), seed)
+  var away = List<Person>()
+  for at, panel in panels_of(evening) {
+    tags = name_tags(panel)
+    augusta = tags.first_where(tag => tag.person == :aunt(:augusta)) else panic("she's there")
+    expect tags.sorted_by(tag => turn_between(augusta.angle, tag.angle)).map(tag => tag.person)
+      == evening.seating.clockwise()
+
+    var empty = List<Person>()
+    for index, element in panel {
+      if element.get("class") == "empty" {
+        empty.push(nearest(tags, panel[index - 1].angle()).person)
+      }
+    }
+
+    expect Set.of(empty) == Set.of(away)
+    expect tags.all(tag => tag.is_faded == away.has(tag.person))
+    if evening.exchanges.get(at) is some(exchange) {
+      for dancer in exchange.dancers { away.push(:guest(dancer)) }
+    }
+  }
+}
+
+test "the arrows follow each message from mouth to ear, and pass nobody who's seated" (
+  seed: Int,
+  count: GuestCount,
+) {
+  evening = Evening.play(any_seating(seed, count), seed)
+  panels = panels_of(evening)
+  for at, exchange in evening.exchanges {
+    tags = name_tags(panels[at])
+    var drawn = List<(Person, Person, Text)>(), radii = List<F64>()
+    for element in panels[at].filter(each => each.get("class") == "arrow") {
+      [x, y, radius, _, _, large_arc, sweep, end_x, end_y] =
+        numbers_in(element.get("d")) else panic("it's an arc")
+      (start, end) = (y.atan2(x), end_y.atan2(end_x))
+      (from, to) = (nearest(tags, start), nearest(tags, end))
+      drawn.push((from.person, to.person, element.get("stroke")))
+      radii.push(radius)
+
+      (earlier, later) = if sweep == 1.0 { (start, end) } else { (end, start) }
+      span = turn_between(earlier, later)
+      expect (large_arc == 1.0) == (span > pi)
+      expect tags.all(tag => tag.is_faded or turn_between(earlier, tag.angle) > span)
+    }
+
+    var expected = List<(Person, Person, Text)>()
+    for sent in [exchange.remark, exchange.reply] {
+      var speaker: Person = :aunt(sent.sender)
+      var warmth = sent.journey.scene.remark.message().warmth()
+      for hop in sent.journey.hops {
+        expected.push((speaker, :guest(hop.guest), color_of(warmth)))
+        speaker = :guest(hop.guest)
+        warmth = hop.message.warmth()
+      }
+
+      expected.push((speaker, :aunt(sent.sender.other()), color_of(warmth)))
+    }
+
+    expect drawn == expected
+
+    // The key says that the remark takes the outer arrows.
+    expect radii[0] > radii[radii.size - 1]
+  }
+}
+
+test "an aunt's face shows how she took what reached her" (seed: Int, count: GuestCount) {
+  evening = Evening.play(any_seating(seed, count), seed)
+  panels = panels_of(evening)
+  for at in 0..evening.exchanges.size {
+    tags = name_tags(panels[at])
+    var smiles = Map<Person, Int>(), angle = 0.0
+    for element in panels[at] {
+      if element.tag.starts_with("g transform") { angle = element.angle() }
+      if element.get("stroke") == "#a03030" {
+        [_, _, curve, _, _] = element.get("d").words().list() else panic("it's a mouth")
+        smiles[nearest(tags, angle).person] = (curve.to_int() else panic("it's whole")).sign()
+      }
+    }
+
+    expect smiles == Map.of(
+      [evening.first, evening.second],
+      aunt => (Person.aunt(aunt.sister), aunt.reaction(at).warmth.sign()),
+    )
+  }
 }
