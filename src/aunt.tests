@@ -42,3 +42,41 @@ test "enough kindness turns her next jab into an overture, unless she's granite"
     == Remark { topic: :locket, tone: :overture, look: :hopeful }
   expect vivienne(:granite, [kindness, kindness]).open().tone == :jab
 }
+
+test "an endearment that she doubts counts for nothing, and the rest for as much as ever" (
+  later: List<Message>,
+) {
+  flattery = about_jasmine(:inquiry, [:endearment(:dusk)])
+  aunt = vivienne(:mellow, [flattery] + later)
+  var total = flattery.warmth()
+  for at, message in later {
+    plain = Message {
+      ..message,
+      additions: message.additions.filter(each => each is not :endearment(_)),
+    }
+
+    expect aunt.reaction(at + 1).warmth == plain.warmth()
+    total += plain.warmth()
+  }
+
+  expect aunt.warmth() == total
+  expect aunt.last_reaction() == aunt.reaction(later.size)
+}
+
+// How she takes an inquiry with these additions, and the tone and look of her answer.
+fn response_to(additions: [Addition]) -> (Feeling, Tone, Look) {
+  aunt = vivienne(:mellow, [about_jasmine(:inquiry, additions)])
+  (aunt.last_reaction().feeling, aunt.reply().tone, aunt.reply().look)
+}
+
+// An inquiry alone has a warmth of 1. These run from -4 to 5, on both sides of each boundary.
+test response_to {
+  [:rumor(:hat), :rumor(:age), :look(:smug)] => (:wounded, :retort, :shaken)
+  [:rumor(:hat), :rumor(:age)]               => (:stung, :retort, :flushed)
+  [:rumor(:hat)]                             => (:stung, :retort, :flushed)
+  [:look(:smug)]                             => (:unmoved, :guarded, :peeking)
+  []                                         => (:unmoved, :guarded, :peeking)
+  [:look(:peeking)]                          => (:touched, :thaw, :smiling)
+  [:look(:tearful)]                          => (:touched, :thaw, :smiling)
+  [:look(:tearful), :request(:soup)]         => (:melted, :thaw, :tearful)
+}
