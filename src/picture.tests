@@ -206,23 +206,52 @@ test "the arrows follow each message from mouth to ear, and pass nobody who's se
   }
 }
 
-test "an aunt's face shows how she took what reached her" (seed: Int, count: GuestCount) {
+// Whether each aunt's mouth turns up or down. She's known by her place.
+fn smiles(panel: [Element]) -> Map<Person, Int> {
+  tags = name_tags(panel)
+  var found = Map<Person, Int>(), angle = 0.0
+  for element in panel {
+    if element.tag.starts_with("g transform") { angle = element.angle() }
+    if element.get("stroke") == "#a03030" {
+      [_, _, curve, _, _] = element.get("d").words().list() else panic("it's a mouth")
+      found[nearest(tags, angle).person] = (curve.to_int() else panic("it's whole")).sign()
+    }
+  }
+
+  found
+}
+
+test "an aunt's face shows how she took what reached her, and then how it ended" (
+  seed: Int,
+  count: GuestCount,
+) {
+  evening = Evening.play(any_seating(seed, count), seed)
+  parting = if evening.finale.answer.outcome == :feud { -1 } else { 1 }
+  for at, panel in panels_of(evening) {
+    faces = smiles(panel)
+    for aunt in [evening.first, evening.second] {
+      expected = if at < aunt.heard.size { aunt.reaction(at).warmth.sign() } else { parting }
+      expect faces.get(:aunt(aunt.sister)) == expected
+    }
+  }
+}
+
+test "the panels follow in reading order, and none hides another" (seed: Int, count: GuestCount) {
   evening = Evening.play(any_seating(seed, count), seed)
   panels = panels_of(evening)
-  for at in 0..evening.exchanges.size {
-    tags = name_tags(panels[at])
-    var smiles = Map<Person, Int>(), angle = 0.0
-    for element in panels[at] {
-      if element.tag.starts_with("g transform") { angle = element.angle() }
-      if element.get("stroke") == "#a03030" {
-        [_, _, curve, _, _] = element.get("d").words().list() else panic("it's a mouth")
-        smiles[nearest(tags, angle).person] = (curve.to_int() else panic("it's whole")).sign()
-      }
+  lines = picture(evening).lines().filter(line => line.contains("letter-spacing"))
+  places = lines.map(line => numbers_in(line.cut('>').0))
+  expect places.size == panels.size
+  for at in 1..places.size {
+    [x, y] = places[at - 1] else panic("it has a place")
+    [next_x, next_y] = places[at] else panic("it has a place")
+    lowest =
+      panels[at - 1].filter_map(each => each.get("y").to_int()).max() else panic("it has text")
+    next_title = panels[at][0].get("y").to_int() else panic("it has a title")
+    expect if next_y == y {
+      next_x - x >= F64(panel_width)
+    } else {
+      next_y + F64(next_title) > y + F64(lowest)
     }
-
-    expect smiles == Map.of(
-      [evening.first, evening.second],
-      aunt => (Person.aunt(aunt.sister), aunt.reaction(at).warmth.sign()),
-    )
   }
 }
