@@ -82,8 +82,9 @@ fn dance(
   var dancers = List<Guest>()
   for gone in 0..count {
     invariant dancers.size == gone and seated.side(side).size == (old seated).side(side).size - gone
+
+    // Those who haven't been picked so far are still in their own order.
     invariant is_left_by(dancers, (old seated).side(side), seated.side(side))
-    invariant every dancer in dancers { (old seated).side(side).has(dancer) }
 
     chair = rng.below(seated.side(side).size)
     proof one_more_leaves((old seated).side(side), dancers, seated.side(side), chair)

@@ -144,23 +144,6 @@ proof fn same_side(one: Evening, other: Evening, at: Int) {
   prove here.remark.sender == there.remark.sender
   prove here.seated.route(here.side, here.remark.sender)
     == there.seated.route(there.side, here.remark.sender)
-  same_route(here.seated, here.side, there.seated, there.side, here.remark.sender)
-}
-
-proof fn same_route(one: Seating, side: Side, other: Seating, other_side: Side, sender: Sister) {
-  require one.route(side, sender) == other.route(other_side, sender)
-  claim one.side(side) == other.side(other_side)
-
-  size = one.side(side).size
-  prove every at in 0..size {
-    one.side(side)[at]
-      == one.route(side, sender)[if sender == :augusta { at } else { size - 1 - at }]
-  }
-
-  prove every at in 0..size {
-    other.side(other_side)[at]
-      == other.route(other_side, sender)[if sender == :augusta { at } else { size - 1 - at }]
-  }
 }
 
 // The second remark goes by the side that hasn't been used yet, if anybody sits there.
@@ -192,14 +175,7 @@ proof fn one_more_leaves(guests: [Guest], dancers: [Guest], staying: [Guest], ch
   require 0 <= chair < staying.size
   claim is_left_by(dancers + [staying[chair]], guests, staying[..chair] + staying[chair + 1..])
 
-  dancer = staying[chair]
-  (nearer, further) = (staying[..chair], staying[chair + 1..])
-  leaves_in_turn(guests, dancers, dancer)
-  filter_all(nearer, guest => guest != dancer)
-  filter_all(further, guest => guest != dancer)
-  prove staying == nearer + [dancer] + further
-  filter_join(nearer + [dancer], further, guest => guest != dancer)
-  filter_join(nearer, [dancer], guest => guest != dancer)
+  leaves_in_turn(guests, dancers, staying[chair])
 }
 
 proof fn leaves_in_turn(guests: [Guest], dancers: [Guest], dancer: Guest) {

@@ -155,6 +155,7 @@ pub fn Journey.delivered(self) -> Message { @after(@hops.size) }
 
 pub fn carry(scene: Scene, route: [Guest]) -> Journey {
   claim result.scene == scene and result.hops.size == route.size
+  claim every at, hop in result.hops { hop.guest == route[at] }
 
   // Each guest on the route works on just what the one before passed on.
   claim every at, hop in result.hops { hop == retell(route[at], result.after(at), scene) }
