@@ -8,6 +8,11 @@
 - "Swapping two seats should change the evening" is read as changing who carries the messages. Now
   and then the same words still arrive, as when two neighbors' habits don't interfere. At a table of
   four people or fewer, a swap may only mirror the table.
+- "The chain shortens" is read as fewer guests at the table after every course. The two sides take
+  turns, so at a lopsided table a message can have more carriers than the one before it.
+- Should an unbending aunt be able to make peace? She can if she's the one who breaks the silence:
+  she falters, and her sister softens it for herself (`--seed 71`). The letter has said by then that
+  she wouldn't bend. Only an unbending sister with the last word rules peace out.
 
 ## Rules that must always hold
 1. Every change in a message is made by someone who was sitting on its route, in that guest's own

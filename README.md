@@ -33,19 +33,40 @@ two seatings. The last line of the output is the command that repeats that eveni
 draws the table at each course, with the path of every message.
 
 ## What's checked
-**Proved:**
-- In an exchange, the remark and its reply are each handled by just the guests seated on their side,
-  in order, and each guest works on what the one before passed on.
-- A guest's change is recorded exactly when the message changes, and under that guest. Nothing is
-  added to a message unless the one guest who would add it was on its route.
-- When a message is delivered, all that changes in an aunt is that she has heard its last version.
-  Her reply comes from her alone, and is on the subject as she heard it.
-- Each dance empties at least one chair, and the sisters speak for themselves only when no guest is
-  left.
-- There's no peace if the sister who has the last word came in an unbending mood.
+**Proved,** for every seating and seed, of the evening that the letter and the picture are made from:
+- Each guest works on what the one before passed on, makes just the change that his or her habit
+  calls for, and leaves the rest of the message alone. A change is recorded exactly when the message
+  changes, and under that guest. Nothing is added unless the one guest who would add it was on the
+  route. src/habits.stet spells the habits out.
+- Each remark and its reply are handled by just the guests who are then seated on their side, in
+  order. Nobody has two chairs, and nobody carries a message after leaving to dance.
+- Everything that an aunt says and feels, to the very end, is worked out from how she came in and
+  the messages that had been delivered to her by then. She replies on the subject as she heard it.
+- After each exchange, at least one of its messengers leaves, and the others keep their order. The
+  sisters speak for themselves only when every guest has left.
+- On the same seed, two seatings give the messages different carriers, unless they're the same or
+  mirror images.
+- Who begins, and each aunt's mood and grievances, depend on the seed alone. If the sister who has
+  the last word is unbending, no seating brings peace. With no guests, it's a truce.
+- No random number is drawn when `--seed` is given. The compiler also keeps the evening, the letter
+  and the picture from using the clock, files or fresh random numbers.
 
-**Only tested:** that each exchange starts with the table and the aunts as the last one left them;
-what each guest's habit does to the words; that the letter prints each version under the right name;
-reading and swapping seats; that the mood depends on the seed alone; and the picture. So are the
-odds. On a sample of risked seatings, each outcome comes at least one time in five, at least 95% of
-swaps change what an aunt hears, and at least a quarter change the outcome.
+**Where the proofs stop.** They're about a message's parts (its subject, tone, ending and additions),
+and not the English that's made of them. They show what an aunt goes by, but little of what she makes
+of it. They don't rule out a panic: indexes and sums are checked as the program runs.
+
+**Only tested:**
+- Reading a seating, risking one and swapping two seats, and the command's options and exit codes.
+- A message's words and warmth, the feeling and reply that it brings, and the choice of ending.
+- The letter, which is read back and compared with generated evenings: who sat where, who is
+  addressed, who made each version, who reacts and to which words, who left and who stayed, who
+  speaks in the finale, and whom the postscripts name.
+- The picture, in the same way: the seats, empty chairs, arrows, colors, smiles, captions and verdict.
+- That the same chairs empty whichever guests are in them.
+- The odds, and with them that peace is possible and that unbending evenings occur. Each aunt is
+  unbending on about one seed in ten. On a sample of risked seatings, each outcome comes at least one
+  time in five, at least 95% of swaps change what an aunt hears, and at least a quarter change the
+  outcome.
+
+Nothing checks that each of the chronicler's phrases suits its occasion, beyond a sample of them, or
+what the aunts' portraits look like.
