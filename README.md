@@ -48,15 +48,16 @@ draws the table at each course, with the path of every message.
   mirror images.
 - Who begins, and each aunt's mood and grievances, depend on the seed alone. If the sister who has
   the last word is unbending, no seating brings peace. With no guests, it's a truce.
-- No random number is drawn when `--seed` is given. The compiler also keeps the evening, the letter
-  and the picture from using the clock, files or fresh random numbers.
+- The call that picks a random seed is never made when `--seed` is given. The compiler also keeps the
+  evening, the letter and the picture from using the clock, files or fresh random numbers.
 
 **Where the proofs stop.** They're about a message's parts (its subject, tone, ending and additions),
 and not the English that's made of them. They show what an aunt goes by, but little of what she makes
 of it. They don't rule out a panic: indexes and sums are checked as the program runs.
 
 **Only tested:**
-- Reading a seating, risking one and swapping two seats, and the command's options and exit codes.
+- Reading a seating, risking one and swapping two seats, and the command's options and exit codes,
+  including that it plays the seating and seed that it was given.
 - A message's words and warmth, the feeling and reply that it brings, and the choice of ending.
 - The letter, which is read back and compared with generated evenings: who sat where, who is
   addressed, who made each version, who reacts and to which words, who left and who stayed, who
