@@ -219,3 +219,11 @@ test "the letter ends with the finale, the signature and the postscripts" (seed:
   expect notes.page.starts_with("P.S. ")
   expect coffee is some(ending) and ending.ends_with("Hester\n\n{notes.page}")
 }
+
+test "an aunt who the letter says won't bend doesn't go on to make peace" {
+  evening = Evening.play(Seating.risk(71), 71)
+  told = paragraphs(letter(evening, 71)).join(" ")
+  expect told.contains("whatever else she did tonight, she wouldn't bend")
+  expect not told.contains("I don't care about the jasmine")
+  expect evening.finale.answer.outcome != :peace
+}
