@@ -49,7 +49,11 @@ pub type Evening {
   claim @first.heard.size == @exchanges.size and @second.heard.size == @exchanges.size
   claim every at, exchange in @exchanges { is_played_by(exchange, at, @first, @second) }
   claim @finale.is_between(@first, @second)
-  claim if @second.temper == :granite { @finale.answer.outcome != :peace }
+
+  // It takes two to make peace, and an unbending aunt is never one of them.
+  claim if @first.temper == :granite or @second.temper == :granite {
+    @finale.answer.outcome != :peace
+  }
 
 fn send(scene: Scene, route: [Guest], edit listener: Aunt) -> Delivery {
   claim went_by(result, route) and result.journey.scene == scene

@@ -94,7 +94,7 @@ pub proof fn everyone_leaves_first(evening: Evening, guest: Guest) {
 
 // There are seeds on which no seating at all brings peace. evening.tests shows that some exist.
 pub proof fn no_seating_guarantees_peace(seating: Seating, seed: Int) {
-  require arrive(seed).second.temper == :granite
+  require arrive(seed).first.temper == :granite or arrive(seed).second.temper == :granite
   claim Evening.play(seating, seed).finale.answer.outcome != :peace
 }
 

@@ -54,9 +54,8 @@ pub fn Finale.between(first: Aunt, second: Aunt, seated: Seating) -> Finale {
   claim result.is_between(first, second)
 
   // Peace has to be earned by what reached them, and can't be had from granite.
-  claim if result.answer.outcome == :peace {
-    first.stance() != :cold and second.warmth() > 0 and second.temper != :granite
-  }
+  claim if result.answer.outcome == :peace { first.stance() != :cold and second.warmth() > 0 }
+  claim if first.temper == :granite or second.temper == :granite { result.answer.outcome != :peace }
 
   // If nothing has been passed on, nothing has been mended or made worse.
   claim if first.heard.is_empty() and second.heard.is_empty() { result.answer.outcome == :truce }
