@@ -5,14 +5,12 @@
   the other, and every chair is on one of them. The sisters only speak for themselves when both are
   empty. Even if they're seated side by side, they send everything the long way round.
 - "Peace is never guaranteed" is read strictly: on some evenings no seating at all brings it.
+  That's so whenever either aunt is unbending, on about one seed in five. Is that too often?
 - "Swapping two seats should change the evening" is read as changing who carries the messages. Now
   and then the same words still arrive, as when two neighbors' habits don't interfere. At a table of
   four people or fewer, a swap may only mirror the table.
 - "The chain shortens" is read as fewer guests at the table after every course. The two sides take
   turns, so at a lopsided table a message can have more carriers than the one before it.
-- Should an unbending aunt be able to make peace? She can if she's the one who breaks the silence:
-  she falters, and her sister softens it for herself (`--seed 71`). The letter has said by then that
-  she wouldn't bend. Only an unbending sister with the last word rules peace out.
 
 ## Rules that must always hold
 1. Every change in a message is made by someone who was sitting on its route, in that guest's own
@@ -34,7 +32,8 @@
 - Only guests who have just carried a message leave to dance, and nobody comes back. There are at
   most five exchanges, and fewer at a small table. With no guests at all, it's always a truce.
 - An aunt believes every rumor, but only the first of Felix's endearments.
-- Each aunt comes in an unbending mood one evening in ten.
+- Each aunt comes in an unbending mood one evening in ten. She can still be touched, and answer
+  kindly, but the best that her evening can end in is a truce.
 - The sister who spoke first also breaks the silence at the end, and goes back to her first grievance.
 - The postscript thanks and blames guests by how each message would have arrived without them.
 - The exit code is 2 for a bad command line or seating, and 1 if the output can't be written. If

@@ -46,8 +46,8 @@ draws the table at each course, with the path of every message.
   sisters speak for themselves only when every guest has left.
 - On the same seed, two seatings give the messages different carriers, unless they're the same or
   mirror images.
-- Who begins, and each aunt's mood and grievances, depend on the seed alone. If the sister who has
-  the last word is unbending, no seating brings peace. With no guests, it's a truce.
+- Who begins, and each aunt's mood and grievances, depend on the seed alone. If either sister is
+  unbending, no seating brings peace. With no guests, it's a truce.
 - The call that picks a random seed is never made when `--seed` is given. The compiler also keeps the
   evening, the letter and the picture from using the clock, files or fresh random numbers.
 

@@ -1,5 +1,5 @@
 // What happens when there's nobody left to carry anything.
-import ./aunt { Aunt, Stance }
+import ./aunt { Aunt, Stance, Temper }
 import ./history { Topic }
 import ./seating { Seating }
 
@@ -12,6 +12,7 @@ pub type Opening = confession | falter | jab
 pub table Answer | outcome: Outcome {
   truth          | :peace
   translation    | :peace  // She softens the insult for herself.
+  denial         | :truce  // She does that too, but her sister won't own up to it.
   cake           | :truce
   small_talk     | :truce
   other_cheek    | :truce
@@ -25,14 +26,16 @@ table opening_for(stance: Stance) -> Opening {
   :cold     => :jab
 }
 
-table answer_to(opening: Opening, stance: Stance) -> Answer {
-  :confession     | :ready    => :truth
-  :confession     | :wavering => :cake
-  :confession     | :cold     => :rebuff
-  :falter         | :ready    => :translation
-  :falter         | :wavering => :small_talk
-  :jab            | :ready    => :other_cheek
-  :falter or :jab | _         => :retort
+// `temper` is that of the sister who opens, and `stance` that of the one who answers.
+table answer_to(opening: Opening, temper: Temper, stance: Stance) -> Answer {
+  :confession     | _        | :ready    => :truth
+  :confession     | _        | :wavering => :cake
+  :confession     | _        | :cold     => :rebuff
+  :falter         | :granite | :ready    => :denial
+  :falter         | _        | :ready    => :translation
+  :falter         | _        | :wavering => :small_talk
+  :jab            | _        | :ready    => :other_cheek
+  :falter or :jab | _        | _         => :retort
 }
 
 pub type Finale {
@@ -45,7 +48,7 @@ pub type Finale {
 pub spec fn Finale.is_between(self, first: Aunt, second: Aunt) -> Bool {
   first.grievances.first() == @topic
     and @opening == opening_for(first.stance())
-    and @answer == answer_to(@opening, second.stance())
+    and @answer == answer_to(@opening, first.temper, second.stance())
 }
 
 pub fn Finale.between(first: Aunt, second: Aunt, seated: Seating) -> Finale {
@@ -61,5 +64,6 @@ pub fn Finale.between(first: Aunt, second: Aunt, seated: Seating) -> Finale {
   claim if first.heard.is_empty() and second.heard.is_empty() { result.answer.outcome == :truce }
 
   opening = opening_for(first.stance())
-  Finale { topic: first.grievances[0], opening, answer: answer_to(opening, second.stance()) }
+  answer = answer_to(opening, first.temper, second.stance())
+  Finale { topic: first.grievances[0], opening, answer }
 }

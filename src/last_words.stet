@@ -119,6 +119,17 @@ fn opening(kind: Opening, first: Str, words: LastWords) -> Text {
   }
 }
 
+// The second sister softens the insult for herself.
+fn translating(second: Str, topic: Topic) -> List<Text> {
+  [
+    """
+      {second} had been listening to messengers all evening, and she had picked up the trade. I
+      watched her take that sentence, and lose the worst of it, and look at the face it came from.
+      """,
+    "\"You're asking about {topic.subject},\" she said. \"And you're nearly crying.\"",
+  ]
+}
+
 fn answer(edit pen: Pen, kind: Answer, first: Str, second: Str, topic: Topic) -> List<Text> {
   words = last_words(topic)
   truth = "\"{words.truth}\""
@@ -128,15 +139,14 @@ fn answer(edit pen: Pen, kind: Answer, first: Str, second: Str, topic: Topic) ->
       truth,
       "She moved her cup closer, and then, since it was there, herself. {words.sequel}",
     ]
-    :translation => [
-      """
-        {second} had been listening to messengers all evening, and she had picked up the trade. I
-        watched her take that sentence, and lose the worst of it, and look at the face it came from.
-        """,
-      "\"You're asking about {topic.subject},\" she said. \"And you're nearly crying.\"",
+    :translation => translating(second, topic) + [
       "\"Yes,\" said {first}. \"{words.confession}\"",
       "{second} took her hand, rather as if it were a parcel. {truth}",
       words.sequel,
+    ]
+    :denial => translating(second, topic) + [
+      "\"I have a cold,\" said {first}, who had made up her mind before she came.",
+      "But she took the handkerchief that was offered, and has not given it back. I call it a truce.",
     ]
     :cake => [
       """

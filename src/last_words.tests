@@ -37,6 +37,7 @@ test "each ending is told as it happened, with each sister in her own part" {
     expect told.contains(match evening.finale.answer {
       :truth => "{second} waited, from habit"
       :translation => "said {first}. \"{words.confession}\" {second} took her hand"
+      :denial => "nearly crying.\" \"I have a cold,\" said {first}"
       :cake => "{second} opened her mouth, and couldn't"
       :small_talk => "{second} had the answer to that"
       :other_cheek => "\"I dare say,\" said {second}"

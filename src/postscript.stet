@@ -63,8 +63,10 @@ fn false_belief(evening: Evening) -> Text? {
 }
 
 fn prospects(evening: Evening) -> Text {
-  if evening.second.temper == :granite {
-    return "Don't blame your seating plan. Nothing would have got all the way through to {evening.second.sister.first_name} tonight."
+  for aunt in [evening.second, evening.first] {
+    if aunt.temper == :granite {
+      return "Don't blame your seating plan. Nothing would have got all the way through to {aunt.sister.first_name} tonight."
+    }
   }
 
   if evening.exchanges.is_empty() {

@@ -91,11 +91,11 @@ test "an aunt is only left believing what reached her, and its inventor is named
   }
 }
 
-test "the bride's plan is excused just when the last word goes to granite" (seed: Int) {
+test "the bride's plan is excused just when an aunt is unbending" (seed: Int) {
   evening = Evening.play(Seating.risk(seed), seed)
   advice = prospects(evening)
-  if evening.second.temper == :granite {
-    expect advice.starts_with("Don't blame") and sisters_named(advice) == [evening.second.sister]
+  if [evening.second, evening.first].first_where(aunt => aunt.temper == :granite) is some(aunt) {
+    expect advice.starts_with("Don't blame") and sisters_named(advice) == [aunt.sister]
   } else {
     expect advice.contains(match evening.finale.answer.outcome {
       :peace => "Keep the seating plan"
