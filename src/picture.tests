@@ -255,3 +255,13 @@ test "the panels follow in reading order, and none hides another" (seed: Int, co
     }
   }
 }
+
+test "a message that stung isn't drawn in green for poetry that she didn't believe" {
+  evening = Evening.play(Seating.risk(10), 10)
+  roast = evening.exchanges[2].remark
+  expect roast.reaction.doubts and roast.reaction.feeling == :stung
+
+  panel = panels_of(evening)[2]
+  last_arrow = panel.filter(each => each.get("class") == "arrow")[roast.journey.hops.size]
+  expect captions(panel)[1].1 == "#e08a5c" and last_arrow.get("stroke") == "#e08a5c"
+}

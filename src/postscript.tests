@@ -104,3 +104,9 @@ test "the bride's plan is excused just when an aunt is unbending" (seed: Int) {
     })
   }
 }
+
+test "Felix isn't thanked for poetry that nobody believed" {
+  evening = Evening.play(Seating.risk(3), 3)
+  expect evening.deliveries().count(sent => sent.reaction.doubts) == 2
+  expect not guests_named(credits(evening) else "").has(:felix)
+}
