@@ -1,5 +1,6 @@
 import math { pi, tau }
-import ./cast { Person }
+import ./cast { Person, Sister }
+import ./message { Message }
 import ./seating { Seating }
 import ./tables { GuestCount, any_seating }
 
@@ -51,6 +52,18 @@ fn captions(panel: [Element]) -> List<(Text, Text)> {
   found
 }
 
+// How the listener would have felt, had this been what reached her during the course at `at`.
+fn effect(message: Message, sender: Sister, at: Int, evening: Evening) -> Int {
+  // A table with no guests gives an aunt who has heard nothing yet.
+  var listener = Evening.play(any_seating(0, 0), 0).first
+  for earlier in evening.deliveries()[..2 * at] {
+    if earlier.sender == sender { listener.hear(earlier.journey.delivered()) }
+  }
+
+  listener.hear(message)
+  listener.last_reaction().warmth
+}
+
 test "a course is captioned with what each aunt said, and what her sister heard" (
   seed: Int,
   count: GuestCount,
@@ -65,8 +78,9 @@ test "a course is captioned with what each aunt said, and what her sister heard"
       said = sent.journey.scene.remark
       aunt = if evening.first.sister == sent.sender { evening.second } else { evening.first }
       heard = aunt.heard[at]
-      expected.push(("{sender} said: “{said.words()}”", color_of(said.message().warmth())))
-      expected.push(("{listener} heard: “{heard.words()}”", color_of(heard.warmth())))
+      as_said = effect(said.message(), sent.sender, at, evening)
+      expected.push(("{sender} said: “{said.words()}”", color_of(as_said)))
+      expected.push(("{listener} heard: “{heard.words()}”", color_of(sent.reaction.warmth)))
     }
 
     expect panels[at][0].text == "THE {exchange.course.name.upper_ascii()}"
@@ -189,14 +203,14 @@ test "the arrows follow each message from mouth to ear, and pass nobody who's se
     var expected = List<(Person, Person, Text)>()
     for sent in [exchange.remark, exchange.reply] {
       var speaker: Person = :aunt(sent.sender)
-      var warmth = sent.journey.scene.remark.message().warmth()
+      var warmth = effect(sent.journey.scene.remark.message(), sent.sender, at, evening)
       for hop in sent.journey.hops {
         expected.push((speaker, :guest(hop.guest), color_of(warmth)))
         speaker = :guest(hop.guest)
-        warmth = hop.message.warmth()
+        warmth = effect(hop.message, sent.sender, at, evening)
       }
 
-      expected.push((speaker, :aunt(sent.sender.other()), color_of(warmth)))
+      expected.push((speaker, :aunt(sent.sender.other()), color_of(sent.reaction.warmth)))
     }
 
     expect drawn == expected

@@ -28,16 +28,21 @@ test "a gossip on her own is blamed, and her rumor is traced to her" {
   expect false_belief(evening) is some(belief) and belief.contains("Dolores")
 }
 
-// How much kinder all the messages were for having this guest on their route.
+// How much warmer the two aunts ended for having this guest on the routes.
 fn good_done(guest: Guest, evening: Evening) -> Int {
-  var total = 0
-  for exchange in evening.exchanges {
-    for sent in [exchange.remark, exchange.reply] {
+  // A table with no guests gives two aunts who have heard nothing yet.
+  untold = Evening.play(Seating.of([]) catch _ { panic("nobody is seated twice") }, 0)
+  var total = evening.first.warmth() + evening.second.warmth()
+  for blank in [untold.first, untold.second] {
+    var listener = copy blank
+    for exchange in evening.exchanges {
+      sent = if exchange.reply.sender == listener.sister { exchange.remark } else { exchange.reply }
       var route = exchange.seated.route(exchange.side, sent.sender)
-      total += relay.carry(sent.journey.scene, route).delivered().warmth()
       route.retain(each => each != guest)
-      total -= relay.carry(sent.journey.scene, route).delivered().warmth()
+      listener.hear(relay.carry(sent.journey.scene, route).delivered())
     }
+
+    total -= listener.warmth()
   }
 
   total
