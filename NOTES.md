@@ -35,6 +35,8 @@
 - Each aunt comes in an unbending mood one evening in ten. She can still be touched, and answer
   kindly, but the best that her evening can end in is a truce.
 - The sister who spoke first also breaks the silence at the end, and goes back to her first grievance.
-- The postscript thanks and blames guests by how each message would have arrived without them.
+- The postscript thanks and blames guests by how the aunts would have taken the same remarks without
+  them. The picture colors each version of a message by how its listener would take it. So an
+  endearment that she doesn't believe counts for nothing in either.
 - The exit code is 2 for a bad command line or seating, and 1 if the output can't be written. If
   `--out` and `--picture` are one file, only the picture is saved, and the code is 2.

@@ -59,6 +59,9 @@ pub fn Aunt.hear(edit self, message: Message) {
   @heard.push(message)
 }
 
+// The aunt as she would be if these had been the messages that reached her.
+pub fn Aunt.if_told(self, messages: [Message]) -> Aunt { Aunt { ..self, heard: copy messages } }
+
 fn endearment_warmth(message: Message) -> Int {
   claim result >= 0 and (result > 0) == is_flattering(message)
 

@@ -121,7 +121,8 @@ table joint(earlier_tails: Int) -> Str {
   else => ". And"
 }
 
-// How kind the message sounds to someone who believes all of it. Below zero, it hurts.
+// How kind the message sounds to someone who believes all of it. Below zero, it hurts. An aunt
+// may not believe it all, so for what it did to her, ask for her `reaction`.
 pub fn Message.warmth(self) -> Int {
   // Nobody can be much hurt or much comforted by the wrong subject.
   var warmth = if @is_misheard { 0 } else { @gist.warmth() }

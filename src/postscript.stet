@@ -6,19 +6,29 @@ import ./message { Addition }
 import ./pen { Pen }
 import ./relay { Journey }
 
-// How much warmer the message arrived than it would have with this guest's chair empty. So a
-// change that someone further along undid earns nothing.
-fn difference_made(guest: Guest, journey: Journey) -> Int {
-  others = journey.hops.map(hop => hop.guest).filter(carrier => carrier != guest)
-  journey.delivered().warmth() - relay.carry(journey.scene, others).delivered().warmth()
+// How much warmer these messages leave their listener than they would with this guest's chair
+// empty. So a change earns nothing if someone further along undid it, or she didn't believe it.
+fn difference_made(guest: Guest, listener: Aunt, journeys: [Journey]) -> Int {
+  delivered = journeys.map(journey => journey.delivered())
+  otherwise = journeys.map(journey => {
+    others = journey.hops.map(hop => hop.guest).filter(carrier => carrier != guest)
+    relay.carry(journey.scene, others).delivered()
+  })
+
+  listener.if_told(delivered).warmth() - listener.if_told(otherwise).warmth()
+}
+
+fn score_of(guest: Guest, evening: Evening) -> Int {
+  [evening.first, evening.second].sum(aunt => {
+    sent_to_her = evening.deliveries().filter(sent => sent.sender != aunt.sister)
+    difference_made(guest, aunt, sent_to_her.map(sent => sent.journey))
+  })
 }
 
 const worth_mentioning = 2
 
 fn credits(evening: Evening) -> Text? {
-  deliveries = evening.deliveries()
-  scores =
-    Guest.all.map(guest => (guest, deliveries.sum(sent => difference_made(guest, sent.journey))))
+  scores = Guest.all.map(guest => (guest, score_of(guest, evening)))
   (best, good) = try scores.max_by(score => score.1)
   (worst, harm) = try scores.min_by(score => score.1)
 

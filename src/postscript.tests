@@ -8,9 +8,10 @@ import ./tables { GuestCount, any_seating }
 test "a change that was undone earns nothing" {
   remark = Remark { topic: :piano, tone: :jab, look: :tearful }
   scene = Scene { remark, course: :soup, whim: 0 }
-  expect difference_made(:pip, relay.carry(scene, [:otto, :pip])) == 3
-  expect difference_made(:lucian, relay.carry(scene, [:lucian, :prudence])) == 0
-  expect difference_made(:dolores, relay.carry(scene, [:otto, :pip])) == 0
+  listener = Evening.play(any_seating(0, 0), 0).first
+  expect difference_made(:pip, listener, [relay.carry(scene, [:otto, :pip])]) == 3
+  expect difference_made(:lucian, listener, [relay.carry(scene, [:lucian, :prudence])]) == 0
+  expect difference_made(:dolores, listener, [relay.carry(scene, [:otto, :pip])]) == 0
 }
 
 test "nobody is thanked or blamed who wasn't there" (seed: Int, count: GuestCount) {

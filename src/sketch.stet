@@ -98,8 +98,14 @@ pub fn aunt_face(sister: Sister, warmth: Int, seating: Seating) -> Html {
     """
 }
 
-// One arrow for each time that the message was spoken, colored by how warm it then was.
-pub fn arrows(delivery: Delivery, side: Side, seating: Seating, radius: F64) -> Html {
+// One arrow for each time that the message was spoken, colored by its entry in `warmths`.
+pub fn arrows(
+  delivery: Delivery,
+  warmths: [Int],
+  side: Side,
+  seating: Seating,
+  radius: F64,
+) -> Html {
   circle = seating.clockwise()
   is_clockwise = (side == :window) == (delivery.sender == :augusta)
   var stops: List<Person> = [:aunt(delivery.sender)]
@@ -111,7 +117,7 @@ pub fn arrows(delivery: Delivery, side: Side, seating: Seating, radius: F64) -> 
     from = chair_of(stops[at], circle)
     ahead = (chair_of(stops[at + 1], circle) - from).floor_mod(circle.size)
     to = from + if is_clockwise { ahead } else { ahead - circle.size }
-    color = color_of(delivery.journey.after(at).warmth())
+    color = color_of(warmths[at])
     parts.push(arrow(angle_of(from, circle.size), angle_of(to, circle.size), radius, color))
   }
 
