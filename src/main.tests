@@ -1,5 +1,5 @@
 // These tests run the real main on a simulated machine.
-import server/scenarios { CommandResult, read_file, run_command }
+import server/scenarios { CommandResult, read_file, run_command, write_file }
 import ./tables { GuestCount, any_seating }
 
 fn with_tool(scene: fn()) { scenarios.run(main, autostart: false, scene) }
@@ -85,6 +85,14 @@ test "--picture saves an SVG, which the letter doesn't overwrite" with scenarios
     expect run_command("--picture table.svg --out ./table.svg")
       == refusal("--out is the same file as --picture, so only the picture was saved")
     expect read_file("table.svg") is some(svg) and svg.starts_with("<svg")
+  })
+}
+
+test "a saved letter survives a command that's refused" with scenarios {
+  with_tool(() => {
+    write_file("letter.txt", "Dearest Nell,")
+    expect run_command("--seed 9 --out letter.txt --picture letter.txt").exit_code == 2
+    expect read_file("letter.txt") == "Dearest Nell,"
   })
 }
 

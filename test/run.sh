@@ -17,3 +17,10 @@ code=0
 "$PROGRAM" nobody 2> err || code=$?
 test "$code" = 2
 grep -q invited err
+
+# The picture mustn't replace the file that the letter is being printed to.
+echo 'Dearest Nell,' > letters
+code=0
+"$PROGRAM" --picture letters >> letters 2> err || code=$?
+test "$code" = 2
+test "$(cat letters)" = 'Dearest Nell,'
