@@ -38,5 +38,6 @@
 - The postscript thanks and blames guests by how the aunts would have taken the same remarks without
   them. The picture colors each version of a message by how its listener would take it. So an
   endearment that she doesn't believe counts for nothing in either.
-- The exit code is 2 for a bad command line or seating, and 1 if the output can't be written. If
-  `--out` and `--picture` are one file, only the picture is saved, and the code is 2.
+- The exit code is 2 for a bad command line or seating, and 1 if the output can't be written. It's
+  also 2 if the letter and the picture would go to one file, by `--out` or by `>`. That file is left
+  as it was, or if there wasn't one, it has just the picture.

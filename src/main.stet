@@ -24,6 +24,13 @@ Options is cli.Cli {
 
 type SameFile {}
 
+// Fails if the picture is a file that the letter is also going to, by --out or by the shell's `>`.
+// A pipe or a terminal can take both.
+fn keep_apart(drawing: Path, out: Path?) {
+  is_file = io.stat(drawing)?.kind == :file
+  if is_file and io.is_same_file(drawing, out else "/dev/stdout") { fail SameFile {} }
+}
+
 fn run(options: Options) {
   // Only the seed is left to chance, and only if none was given.
   claim if options.seed is not none { Random.below never called }
@@ -41,10 +48,11 @@ fn run(options: Options) {
 
   evening = Evening.play(plan, seed)
   if options.picture is some(file) {
+    keep_apart(file.path(), options.out?.path())
     io.save_or_print(file.path(), add => add(picture(evening)))
 
-    // This can only be asked once the file exists.
-    if options.out is some(out) and io.is_same_file(out.path(), file.path()) { fail SameFile {} }
+    // Of a new file, this can only be told now that it exists.
+    keep_apart(file.path(), options.out?.path())
   }
 
   letter = chronicle.letter(evening, seed)
@@ -58,8 +66,7 @@ fn main() -> u8 {
     return match e {
       seating.SeatingError(problem) =>
         io.report(2, "kindly: {system.unquoted_line(problem.message())}")
-      SameFile(_) =>
-        io.report(2, "kindly: --out is the same file as --picture, so only the picture was saved")
+      SameFile(_) => io.report(2, "kindly: the letter and the picture can't go to the same file")
       io.Error(problem) => io.report(1, "kindly: {problem}")
     }
   }

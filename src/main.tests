@@ -83,7 +83,7 @@ test "--picture saves an SVG, which the letter doesn't overwrite" with scenarios
   with_tool(() => {
     expect run_command("--seed 9 --picture table.svg") == run_command("--seed 9")
     expect run_command("--picture table.svg --out ./table.svg")
-      == refusal("--out is the same file as --picture, so only the picture was saved")
+      == refusal("the letter and the picture can't go to the same file")
     expect read_file("table.svg") is some(svg) and svg.starts_with("<svg")
   })
 }
