@@ -116,3 +116,8 @@ test "Felix isn't thanked for poetry that nobody believed" {
   expect evening.deliveries().count(sent => sent.reaction.doubts) == 2
   expect not guests_named(credits(evening) else "").has(:felix)
 }
+
+test "the bride isn't told to reorder a table that has one guest" {
+  expect not prospects(Evening.play(Seating.of([:guest(:otto)]), 3)).contains("changed places")
+  expect not prospects(Evening.play(Seating.of([:guest(:dolores)]), 1)).contains("different order")
+}
