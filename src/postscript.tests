@@ -121,3 +121,15 @@ test "the bride isn't told to reorder a table that has one guest" {
   expect not prospects(Evening.play(Seating.of([:guest(:otto)]), 3)).contains("changed places")
   expect not prospects(Evening.play(Seating.of([:guest(:dolores)]), 1)).contains("different order")
 }
+
+test "the bride is only told to move people where that would change what's heard" (seed: Int) {
+  evening = Evening.play(any_seating(seed, each(0..=10)), seed)
+  advice = prospects(evening)
+  if advice.contains("changed places") or advice.contains("different order") {
+    people = evening.seating.clockwise()
+    expect people.any(one => people.any(other => {
+      swapped = Evening.play(evening.seating.swapped(one.name(), other.name()), seed)
+      (swapped.first.heard, swapped.second.heard) != (evening.first.heard, evening.second.heard)
+    }))
+  }
+}
