@@ -85,6 +85,8 @@ fn prospects(evening: Evening) -> Text {
 
   match evening.finale.answer.outcome {
     :peace => "Keep the seating plan, but don't count on its working twice."
+    _ if evening.seating.guest_count() == 1 =>
+      "One messenger isn't much to work with. Next time, spare them another."
     :truce => "I can't help thinking that if two people had changed places, we might have done it."
     :feud => "There is always the christening. Try them in a different order."
   }

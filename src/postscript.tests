@@ -118,8 +118,8 @@ test "Felix isn't thanked for poetry that nobody believed" {
 }
 
 test "the bride isn't told to reorder a table that has one guest" {
-  expect not prospects(Evening.play(Seating.of([:guest(:otto)]), 3)).contains("changed places")
-  expect not prospects(Evening.play(Seating.of([:guest(:dolores)]), 1)).contains("different order")
+  expect prospects(Evening.play(Seating.of([:guest(:otto)]), 3)).starts_with("One messenger")
+  expect prospects(Evening.play(Seating.of([:guest(:dolores)]), 1)).starts_with("One messenger")
 }
 
 test "the bride is only told to move people where that would change what's heard" (seed: Int) {
