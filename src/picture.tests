@@ -279,3 +279,41 @@ test "a message that stung isn't drawn in green for poetry that she didn't belie
   last_arrow = panel.filter(each => each.get("class") == "arrow")[roast.journey.hops.size]
   expect captions(panel)[1].1 == "#e08a5c" and last_arrow.get("stroke") == "#e08a5c"
 }
+
+// A part of a panel. Its y grows downwards.
+data Area { left: F64, top: F64, right: F64, bottom: F64 }
+
+fn Area.meets(self, other: Area) -> Bool {
+  @left < other.right and other.left < @right and @top < other.bottom and other.top < @bottom
+}
+
+fn Element.number(self, attribute: Str) -> F64 { @get(attribute).to_float() else 0.0 }
+
+// Where a line of text is written, if its letters are of an ordinary width.
+fn Element.area(self) -> Area {
+  place = numbers_in(@get("transform"))
+  (x, y) = if place is [across, down] { (across, down) } else { (0.0, 0.0) }
+  (size, baseline) = (@number("font-size"), y + @number("y"))
+  width = F64(@text.size) * (0.6 * size + @number("letter-spacing"))
+  left = match @get("text-anchor") {
+    "start" => x
+    "middle" => x - width / 2.0
+    else => x - width
+  }
+
+  Area { left, top: baseline - 0.75 * size, right: left + width, bottom: baseline }
+}
+
+fn feather(panel: [Element]) -> Area {
+  at = panel.find_where(each => each.get("fill") == "#8e4a9e") else panic("she wears one")
+  face = panel[..at].last_where(each => each.tag.starts_with("g transform")) else panic("it's hers")
+  [x, y] = numbers_in(face.get("transform")) else panic("it has a place")
+  Area { left: x + 2.0, top: y - 36.0, right: x + 18.0, bottom: y - 15.0 }
+}
+
+test "Vivienne's feather doesn't hide her name when she sits at the top" {
+  seating = Seating.of([:aunt(:augusta), :aunt(:vivienne), :guest(:otto), :guest(:pip)])
+  soup = panels_of(Evening.play(seating, 1))[0]
+  name = soup.first_where(each => each.text == "Vivienne") else panic("she's named")
+  expect not name.area().meets(feather(soup))
+}
