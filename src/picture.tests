@@ -317,3 +317,40 @@ test "Vivienne's feather doesn't hide her name when she sits at the top" {
   name = soup.first_where(each => each.text == "Vivienne") else panic("she's named")
   expect not name.area().meets(feather(soup))
 }
+
+// Whether this area reaches into any circle that the table, the faces and the hair are made of.
+fn meets_a_circle(area: Area, panel: [Element]) -> Bool {
+  var x = 0.0, y = 0.0
+  for element in panel {
+    if element.tag.starts_with("g transform")
+        and numbers_in(element.get("transform")) is [across, down] {
+      x = across
+      y = down
+    }
+
+    if element.tag.starts_with("circle") {
+      (center_x, center_y) = (x + element.number("cx"), y + element.number("cy"))
+      dx = center_x.clamp(area.left, area.right) - center_x
+      dy = center_y.clamp(area.top, area.bottom) - center_y
+      if (dx * dx + dy * dy).sqrt() < element.number("r") { return true }
+    }
+  }
+
+  false
+}
+
+test "every name is clear of the people, the title and the other names, at any table" {
+  count = each(0..=10)
+  var people: List<Person> = [:aunt(:augusta)]
+  for guest in cast.Guest.all[..count] { people.push(:guest(guest)) }
+  people.insert(each(1..=count + 1), :aunt(:vivienne))
+
+  panel = panels_of(Evening.play(Seating.of(people), 1))[0]
+  names = panel.filter(element => element.get("font-size") == "14").map(element => element.area())
+  expect names.size == people.size
+  for at, name in names {
+    expect not name.meets(feather(panel)) and not meets_a_circle(name, panel)
+    expect not name.meets(panel[0].area())
+    expect not names[..at].any(other => name.meets(other))
+  }
+}
