@@ -8,7 +8,10 @@ import ./seating { Seating, Side }
 // Distances from the middle of the table.
 const table_radius = 104.0
 const chair_radius = 124.0
+const aunt_radius = 126.0
 const name_radius = 150.0
+
+const feather_height = 36.0  // from the middle of Vivienne's face
 
 type Point { x: F64, y: F64 }
 
@@ -69,16 +72,24 @@ fn name_tag(person: Person, angle: F64, is_present: Bool) -> Html {
   }
 
   anchor = if angle.cos() < -0.2 { "end" } else if angle.cos() > 0.2 { "start" } else { "middle" }
+
+  // At the top of the table, Vivienne's name has to go above her feather.
+  baseline = if person == :aunt(:vivienne) and angle.sin() < -0.7 {
+    ((aunt_radius - radius) * angle.sin() - feather_height - 2.0).round()
+  } else {
+    5.0
+  }
+
   color = if is_present { "#3b3229" } else { "#b9ae99" }
   """
-    <text transform="translate({polar(angle, radius).text()})" y="5" text-anchor="{anchor}" font-size="14" font-weight="{weight}" fill="{color}">{name}</text>
+    <text transform="translate({polar(angle, radius).text()})" y="{baseline}" text-anchor="{anchor}" font-size="14" font-weight="{weight}" fill="{color}">{name}</text>
     """
 }
 
 // An aunt in her chair. Her mouth turns up or down with `warmth`.
 pub fn aunt_face(sister: Sister, warmth: Int, seating: Seating) -> Html {
   circle = seating.clockwise()
-  place = polar(angle_of(chair_of(:aunt(sister), circle), circle.size), chair_radius + 2.0)
+  place = polar(angle_of(chair_of(:aunt(sister), circle), circle.size), aunt_radius)
   smile = warmth.clamp(-4, 4) * 2
   dress: Html = match sister {
     :augusta => """
