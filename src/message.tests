@@ -25,3 +25,24 @@ test "no placeholder is ever left in the words" (message: Message, remark: Remar
   expect not message.words().contains("%")
   expect not remark.words().contains("%")
 }
+
+// The claims are about a message's parts, so they would allow a change that nobody could hear, or
+// an aunt who went by a part that was never put into words.
+test "two sentences that differ in any part are worded differently" {
+  var gists: List<Gist> = [:mumbled, :inquiry, :pardon, :apology]
+  for tone in Tone.all { gists.extend([:blunt(tone), :tactful(tone)]) }
+
+  var worded = Map<Text, Message>()
+  for topic in Topic.all {
+    var endings: List<Tone?> = [none]
+    for tone in Tone.all.filter(tone => topic.line(tone).ending is not none) { endings.push(tone) }
+    for gist in gists {
+      for ending in endings {
+        for is_misheard in [false, true] {
+          message = Message { topic, is_misheard, gist, ending, additions: [] }
+          expect worded.get_or_insert(message.words(), message) == message
+        }
+      }
+    }
+  }
+}
