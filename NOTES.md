@@ -7,10 +7,13 @@
 - "Peace is never guaranteed" is read strictly: on some evenings no seating at all brings it.
   That's so whenever either aunt is unbending, on about one seed in five. Is that too often?
 - "Swapping two seats should change the evening" is read as changing who carries the messages. Now
-  and then the same words still arrive, as when two neighbors' habits don't interfere. At a table of
-  four people or fewer, a swap may only mirror the table.
-- "The chain shortens" is read as fewer guests at the table after every course. The two sides take
-  turns, so at a lopsided table a message can have more carriers than the one before it.
+  and then the same words still arrive, after about one swap in fifty at a risked table, as with
+  `--seed 1 --swap lucian ida`. At a table of four people or fewer, a swap may only mirror the table.
+- "The chain shortens" is read as true of each side of the table. The two sides take turns, so where
+  they're uneven a message can have more carriers than the one before it: with two guests on one side
+  and eight on the other, it can go 2, 8, 1, 4, 2. Should the longer side always be used instead?
+- Should the chronicler's opinions have to be right? She may say that a guest made a message worse
+  when it was no worse, or that a swap might have brought peace when no single swap would.
 
 ## Rules that must always hold
 1. Every change in a message is made by someone who was sitting on its route, in that guest's own
@@ -18,10 +21,10 @@
 2. A message passes through everyone who's seated on its side of the table, in order. Nobody carries
    one from the dance floor.
 3. An aunt reacts only to what reached her, never to what her sister really said.
-4. The chain gets shorter with every course, and the sisters speak for themselves only when every
-   chair between them is empty.
+4. A side's chain gets shorter each time that it's used, and the sisters speak for themselves only
+   when every chair between them is empty.
 5. Swapping two seats changes the evening, unless it only mirrors the table.
-6. Peace is possible, but no seating guarantees it.
+6. Peace is possible, but no seating guarantees it, and an unbending aunt never makes it.
 7. The same seed and seating always give the same evening.
 
 ## Other rules
@@ -31,6 +34,7 @@
   or to her right if the left is empty, and the reply comes back the same way.
 - Only guests who have just carried a message leave to dance, and nobody comes back. There are at
   most five exchanges, and fewer at a small table. With no guests at all, it's always a truce.
+- One guest alone never brings peace, and the postscript asks for another.
 - An aunt believes every rumor, but only the first of Felix's endearments.
 - Each aunt comes in an unbending mood one evening in ten. She can still be touched, and answer
   kindly, but the best that her evening can end in is a truce.

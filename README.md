@@ -57,12 +57,14 @@ of it. They don't rule out a panic: indexes and sums are checked as the program 
 
 **Only tested:**
 - Reading a seating, risking one and swapping two seats, and the command's options and exit codes,
-  including that it plays the seating and seed that it was given.
-- A message's words and warmth, the feeling and reply that it brings, and the choice of ending.
+  including that it plays the seating and seed that it was given, and refuses to send the letter and
+  the picture to one file.
+- A message's words and warmth, the feeling and reply that it brings, and the choice of ending. Also
+  that a change to its sentence always shows in its words.
 - The letter, which is read back and compared with generated evenings: who sat where, who is
   addressed, who made each version, who reacts and to which words, who left and who stayed, who
   speaks in the finale, and whom the postscripts name.
-- The picture, in the same way: the seats, empty chairs, arrows, colors, smiles, captions and verdict.
+- The picture, in the same way: the seats, names, empty chairs, arrows, colors, smiles, captions and verdict.
 - That the same chairs empty whichever guests are in them.
 - The odds, and with them that peace is possible and that unbending evenings occur. Each aunt is
   unbending on about one seed in ten. On a sample of risked seatings, each outcome comes at least one
