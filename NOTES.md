@@ -1,17 +1,6 @@
 # Notes
 
 ## Open questions
-- The spec doesn't give the table's shape. It's round here, so there are two ways from one aunt to
-  the other, and every chair is on one of them. The sisters only speak for themselves when both are
-  empty. Even if they're seated side by side, they send everything the long way round.
-- "Peace is never guaranteed" is read strictly: on some evenings no seating at all brings it.
-  That's so whenever either aunt is unbending, on about one seed in five. Is that too often?
-- "Swapping two seats should change the evening" is read as changing who carries the messages. Now
-  and then the same words still arrive, after about one swap in fifty at a risked table, as with
-  `--seed 1 --swap lucian ida`. At a table of four people or fewer, a swap may only mirror the table.
-- "The chain shortens" is read as true of each side of the table. The two sides take turns, so where
-  they're uneven a message can have more carriers than the one before it: with two guests on one side
-  and eight on the other, it can go 2, 8, 1, 4, 2. Should the longer side always be used instead?
 - Should the chronicler's opinions have to be right? She may say that a guest made a message worse
   when it was no worse, or that a swap might have brought peace when no single swap would.
 
@@ -23,21 +12,27 @@
 3. An aunt reacts only to what reached her, never to what her sister really said.
 4. A side's chain gets shorter each time that it's used, and the sisters speak for themselves only
    when every chair between them is empty.
-5. Swapping two seats changes the evening, unless it only mirrors the table.
+5. Swapping two seats changes who carries the messages, though the same words may arrive. The one
+   exception is a swap that only mirrors the table, which takes four people or fewer.
 6. Peace is possible, but no seating guarantees it, and an unbending aunt never makes it.
 7. The same seed and seating always give the same evening.
 
 ## Other rules
+- The table is round, so there are two ways from one aunt to the other, and every chair is on one of
+  them. Sisters who sit side by side send everything the long way.
 - A seating is any of the ten guests, each at most once, with both aunts or neither. A risked one has
   Otto, Lucian, Pip and five others, four to a side.
 - The sisters take turns to open a course with a grievance. The remark goes to the speaker's left,
   or to her right if the left is empty, and the reply comes back the same way.
+- The two sides take turns while both have guests, even when they're uneven. So a message can have
+  more carriers than the one before it, as in 2, 8, 1, 4, 2.
 - Only guests who have just carried a message leave to dance, and nobody comes back. There are at
   most five exchanges, and fewer at a small table. With no guests at all, it's always a truce.
 - One guest alone never brings peace, and the postscript asks for another.
 - An aunt believes every rumor, but only the first of Felix's endearments.
 - Each aunt comes in an unbending mood one evening in ten. She can still be touched, and answer
-  kindly, but the best that her evening can end in is a truce.
+  kindly, but the best that her evening can end in is a truce. So on about one seed in five, no
+  seating brings peace.
 - The sister who spoke first also breaks the silence at the end, and goes back to her first grievance.
 - The postscript thanks and blames guests by how the aunts would have taken the same remarks without
   them. The picture colors each version of a message by how its listener would take it. So an
