@@ -10,8 +10,8 @@ import ./pen { Pen, listed }
 import ./postscript { add_postscripts }
 import ./seating { Seating, Side }
 
-pub fn letter(evening: Evening, seed: Int) -> Text uses nothing {
-  var pen = Pen.new(seed)
+pub fn letter(evening: Evening) -> Text uses nothing {
+  var pen = Pen.new(evening.seed)
   pen.paragraph("Dearest Nell,")
   greet(edit pen, evening)
   introduce(edit pen, evening.seating)

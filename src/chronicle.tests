@@ -28,7 +28,7 @@ test "each version of a message is printed under the name of the guest who made 
   count: GuestCount,
 ) {
   evening = Evening.play(any_seating(seed, count), seed)
-  (_, courses) = letter(evening, seed).cut_text("THE SOUP")
+  (_, courses) = letter(evening).cut_text("THE SOUP")
   var printed = List<(Guest, Text)>(), named: Guest? = none
   for (indent, text) in indented(courses else "") {
     if indent == 8 {
@@ -52,7 +52,7 @@ test "each version of a message is printed under the name of the guest who made 
 }
 
 test "the letter is tidy" (seed: Int, count: GuestCount) {
-  page = letter(Evening.play(any_seating(seed, count), seed), seed)
+  page = letter(Evening.play(any_seating(seed, count), seed))
   expect page.lines().all(line => line.size <= pen.width and line == line.trim_end())
   expect page.bytes.is_ascii() and not page.contains("%")
   expect page.count("\"") % 2 == 0
@@ -95,7 +95,7 @@ fn chapter_on(course: Course, page: Str) -> Chapter {
 // Calls `check` with each message of an evening, and what the letter says about it.
 fn for_each_passage(seed: Int, count: GuestCount, check: fn(Exchange, Delivery, Passage)) {
   evening = Evening.play(any_seating(seed, count), seed)
-  page = letter(evening, seed)
+  page = letter(evening)
   for exchange in evening.exchanges {
     chapter = chapter_on(exchange.course, page)
     check(exchange, exchange.remark, chapter.remark)
@@ -151,7 +151,7 @@ test "the letter shows the listener reacting, to the words as they were delivere
 }
 
 test "an aunt is puzzled by what Ida heard, and not by what was said" {
-  page = letter(Evening.play(Seating.of([:guest(:ida)]), 8), 8)
+  page = letter(Evening.play(Seating.of([:guest(:ida)]), 8))
   soup = chapter_on(:soup, page).remark
   expect soup.sending.starts_with("Augusta") and soup.sending.contains("Mother's jasmine")
   expect soup.arrival.starts_with("Vivienne") and soup.arrival.contains("Mother's jazzman")
@@ -162,7 +162,7 @@ test "the letter says who left to dance, and who was still there for the next co
   count: GuestCount,
 ) {
   evening = Evening.play(any_seating(seed, count), seed)
-  page = letter(evening, seed)
+  page = letter(evening)
   for at, exchange in evening.exchanges {
     next_table = evening.exchanges.get(at + 1)?.seated else any_seating(seed, 0)
     staying = next_table.side(exchange.side)
@@ -184,7 +184,7 @@ test "the letter goes round the table, and then through the courses in order" (
   count: GuestCount,
 ) {
   evening = Evening.play(any_seating(seed, count), seed)
-  page = letter(evening, seed)
+  page = letter(evening)
   blocks = paragraphs(page)
   headings = blocks.filter(block => block.starts_with("THE "))
   expect headings
@@ -215,14 +215,14 @@ test "the letter ends with the finale, the signature and the postscripts" (seed:
   evening = Evening.play(Seating.risk(seed), seed)
   var notes = Pen.new(seed)
   add_postscripts(edit notes, evening)
-  (_, coffee) = letter(evening, seed).cut_text("THE COFFEE")
+  (_, coffee) = letter(evening).cut_text("THE COFFEE")
   expect notes.page.starts_with("P.S. ")
   expect coffee is some(ending) and ending.ends_with("Hester\n\n{notes.page}")
 }
 
 test "an aunt who the letter says won't bend doesn't go on to make peace" {
   evening = Evening.play(Seating.risk(71), 71)
-  told = paragraphs(letter(evening, 71)).join(" ")
+  told = paragraphs(letter(evening)).join(" ")
   expect told.contains("whatever else she did tonight, she wouldn't bend")
   expect not told.contains("I don't care about the jasmine")
   expect evening.finale.answer.outcome != :peace

@@ -23,6 +23,7 @@ pub data Exchange {
 
 pub type Evening {
   pub readonly seating: Seating,
+  pub readonly seed: Int,
   pub readonly exchanges: List<Exchange>,
   pub readonly first: Aunt,  // the one who began it, as she was at the end
   pub readonly second: Aunt,
@@ -115,7 +116,7 @@ fn arrive(seed: Int) -> Arrival {
 
 pub fn Evening.play(seating: Seating, seed: Int) -> Evening uses nothing {
   claim if seating.guest_count() == 0 { result.finale.answer.outcome == :truce }
-  claim result.seating == seating
+  claim result.seating == seating and result.seed == seed
   claim result.first.after(0) == arrive(seed).first
     and result.second.after(0) == arrive(seed).second
 
@@ -156,7 +157,7 @@ pub fn Evening.play(seating: Seating, seed: Int) -> Evening uses nothing {
   }
 
   finale = Finale.between(first, second, seated)
-  Evening { seating, exchanges, first, second, finale }
+  Evening { seating, seed, exchanges, first, second, finale }
 }
 
 // The reply goes back the way that the remark came.

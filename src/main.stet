@@ -55,7 +55,7 @@ fn run(options: Options) {
     keep_apart(file.path(), options.out?.path())
   }
 
-  letter = chronicle.letter(evening, seed)
+  letter = chronicle.letter(evening)
   again = "To have this evening again:\nkindly --seed {seed} {plan.names()}"
   io.save_or_print(options.out?.path(), add => add("{letter}\n\n{again}\n"))
 }

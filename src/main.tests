@@ -42,8 +42,7 @@ test "the letter and the picture are of the evening that was asked for" (
   evening = Evening.play(plan, seed)
   with_tool(() => {
     command = "--seed {seed} {plan.names()}"
-    expected =
-      "{chronicle.letter(evening, seed)}\n\nTo have this evening again:\nkindly {command}\n"
+    expected = "{chronicle.letter(evening)}\n\nTo have this evening again:\nkindly {command}\n"
     expect run_command("{command} --picture table.svg") == CommandResult { stdout: expected }
     expect read_file("table.svg") == picture(evening)
   })
