@@ -133,3 +133,14 @@ test "the bride is only told to move people where that would change what's heard
     }))
   }
 }
+
+const hint = "I can't help thinking that if two people had changed places, we might have done it."
+
+const no_hint =
+  "I have tried it on the back of my menu, and no two people changing places would have done it."
+
+test "the bride isn't sent looking for a swap that doesn't exist" {
+  expect prospects(Evening.play(Seating.parse(["otto", "lucian"]), 0)) == no_hint
+  expect prospects(Evening.play(Seating.parse(["ida", "ambrose", "prudence", "juno"]), 1))
+    == no_hint
+}
