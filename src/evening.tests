@@ -1,6 +1,6 @@
 import ./cast { Person }
 import ./finale { Answer, Outcome }
-import ./tables { GuestCount, any_seating }
+import ./tables { GuestCount, any_seating, swaps }
 
 // Walks round the table from one aunt to the other, past the chairs of those who are away.
 fn walk(circle: [Person], from: Sister, step: Int, away: [Guest]) -> List<Guest> {
@@ -69,17 +69,6 @@ test "a risked seating can end in every way, and each outcome comes one time in 
   for kind in Outcome.all {
     expect answers.count(answer => answer.outcome == kind) >= 120
   }
-}
-
-// Every seating that's one swap away.
-fn swaps(seating: Seating) -> List<Seating> {
-  people = seating.clockwise()
-  var seatings = List<Seating>()
-  for at, one in people {
-    for other in people[..at] { seatings.push(seating.swapped(one.name(), other.name())) }
-  }
-
-  seatings
 }
 
 fn arrivals(evening: Evening) -> List<Text> {

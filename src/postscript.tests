@@ -3,7 +3,7 @@ import ./message { Remark }
 import ./reading { guests_named, sisters_named }
 import ./relay { Scene }
 import ./seating { Seating }
-import ./tables { GuestCount, any_seating }
+import ./tables { GuestCount, any_seating, swaps }
 
 test "a change that was undone earns nothing" {
   remark = Remark { topic: :piano, tone: :jab, look: :tearful }
@@ -105,7 +105,7 @@ test "the bride's plan is excused just when an aunt is unbending" (seed: Int) {
   } else {
     expect advice.contains(match evening.finale.answer.outcome {
       :peace => "Keep the seating plan"
-      :truce => "we might have done it"
+      :truce => advice_after_truce(evening.seating, seed)
       :feud => "There is always the christening"
     })
   }
@@ -143,4 +143,39 @@ test "the bride isn't sent looking for a swap that doesn't exist" {
   expect prospects(Evening.play(Seating.parse(["otto", "lucian"]), 0)) == no_hint
   expect prospects(Evening.play(Seating.parse(["ida", "ambrose", "prudence", "juno"]), 1))
     == no_hint
+}
+
+// What Nell would find by trying every --swap herself.
+fn advice_after_truce(seating: Seating, seed: Int) -> Str {
+  outcomes = swaps(seating).map(swapped => Evening.play(swapped, seed).finale.answer.outcome)
+  if outcomes.has(:peace) { hint } else { no_hint }
+}
+
+// Checks what she says about swaps, and returns it. She speaks of them only after a truce that had
+// two guests or more, and no unbending aunt.
+fn checked_advice(seating: Seating, seed: Int) -> Text {
+  evening = Evening.play(seating, seed)
+  advice = prospects(evening)
+  can_bend = evening.first.temper != :granite and evening.second.temper != :granite
+  if evening.finale.answer.outcome == :truce and seating.guest_count() >= 2 and can_bend {
+    expect advice == advice_after_truce(seating, seed)
+  } else {
+    expect advice != hint and advice != no_hint
+  }
+
+  advice
+}
+
+test "after a truce, she says that a swap might have brought peace just when one does" (
+  seed: Int,
+  count: GuestCount,
+) {
+  _ = checked_advice(any_seating(seed, count), seed)
+}
+
+// With few guests, peace often hangs on one swap, so a pair that she overlooked would show.
+test "at small tables she has both answers to give, and gives the right one" {
+  count = each(2..=4)
+  advice = List.filled_by(300, seed => checked_advice(any_seating(seed, count), seed))
+  expect advice.has(hint) and advice.has(no_hint)
 }

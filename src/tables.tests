@@ -13,3 +13,14 @@ pub fn any_seating(seed: Int, guest_count: GuestCount) -> Seating {
   rng.shuffle(edit people)
   Seating.of(people) catch _ { panic("everyone was seated once") }
 }
+
+// Every seating that's one swap away.
+pub fn swaps(seating: Seating) -> List<Seating> {
+  people = seating.clockwise()
+  var seatings = List<Seating>()
+  for at, one in people {
+    for other in people[..at] { seatings.push(seating.swapped(one.name(), other.name())) }
+  }
+
+  seatings
+}
