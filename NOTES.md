@@ -2,7 +2,7 @@
 
 ## Open questions
 - Should the chronicler's opinions have to be right? She may say that a guest made a message worse
-  when it was no worse, or that a swap might have brought peace when no single swap would.
+  when it was no worse.
 
 ## Rules that must always hold
 1. Every change in a message is made by someone who was sitting on its route, in that guest's own
@@ -16,6 +16,8 @@
    exception is a swap that only mirrors the table, which takes four people or fewer.
 6. Peace is possible, but no seating guarantees it, and an unbending aunt never makes it.
 7. The same seed and seating always give the same evening.
+8. After a truce, Hester says that changing two places might have brought peace only if a swap does,
+   and says that none would only if none does.
 
 ## Other rules
 - The table is round, so there are two ways from one aunt to the other, and every chair is on one of
@@ -29,6 +31,9 @@
 - Only guests who have just carried a message leave to dance, and nobody comes back. There are at
   most five exchanges, and fewer at a small table. With no guests at all, it's always a truce.
 - One guest alone never brings peace, and the postscript asks for another.
+- After a truce with two guests or more and no unbending aunt, the last postscript says whether a swap
+  would have brought peace. That's a swap of any two people, aunts included, on the same seed, from
+  the table as it was played after any `--swap`.
 - An aunt believes every rumor, but only the first of Felix's endearments.
 - Each aunt comes in an unbending mood one evening in ten. She can still be touched, and answer
   kindly, but the best that her evening can end in is a truce. So on about one seed in five, no

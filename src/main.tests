@@ -1,5 +1,6 @@
 // These tests run the real main on a simulated machine.
 import server/scenarios { CommandResult, read_file, run_command, write_file }
+import ./reading { paragraphs }
 import ./tables { GuestCount, any_seating }
 
 fn with_tool(scene: fn()) { scenarios.run(main, autostart: false, scene) }
@@ -103,5 +104,21 @@ test "the README's evening, and its swap" with scenarios {
     expect letter.contains("\"She asked about Mother's jasmine, and she's nearly crying.\"")
     expect letter.contains("They are going to repot it on Tuesday")
     expect run_command("{command} --swap otto pip").stdout.contains("The feud goes on")
+  })
+}
+
+// What the command prints, without its line breaks.
+fn printed(command: Str) -> Text { paragraphs(run_command(command).stdout).join(" ") }
+
+test "the hint about swaps is for the table as it was played" with scenarios {
+  with_tool(() => {
+    expect printed("--seed 0 otto lucian").contains("no two people changing places would have")
+
+    // Here it has to be an aunt who moves.
+    expect printed("--seed 3 ida juno pip").contains("we might have done it")
+
+    command = "--seed 8 otto lucian pip"
+    expect printed(command).contains("we might have done it")
+    expect printed("{command} --swap otto lucian").contains("no two people changing places")
   })
 }

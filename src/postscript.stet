@@ -2,6 +2,7 @@
 import ./aunt { Aunt }
 import ./cast { Guest }
 import ./evening { Evening }
+import ./finale { Outcome }
 import ./message { Addition }
 import ./pen { Pen }
 import ./relay { Journey }
@@ -72,6 +73,21 @@ fn false_belief(evening: Evening) -> Text? {
   none
 }
 
+// How the evening would have ended if the people in these two chairs had changed places.
+fn outcome_if_swapped(evening: Evening, one: Int, other: Int) -> Outcome {
+  Evening.play(evening.seating.with_chairs_swapped(one, other), evening.seed).finale.answer.outcome
+}
+
+fn has_swap_for_peace(evening: Evening) -> Bool {
+  for one in 0..evening.seating.clockwise().size {
+    for other in 0..one {
+      if outcome_if_swapped(evening, one, other) == :peace { return true }
+    }
+  }
+
+  false
+}
+
 fn prospects(evening: Evening) -> Text {
   for aunt in [evening.second, evening.first] {
     if aunt.temper == :granite {
@@ -87,7 +103,9 @@ fn prospects(evening: Evening) -> Text {
     :peace => "Keep the seating plan, but don't count on its working twice."
     _ if evening.seating.guest_count() == 1 =>
       "One messenger isn't much to work with. Next time, spare them another."
-    :truce => "I can't help thinking that if two people had changed places, we might have done it."
+    :truce if has_swap_for_peace(evening) =>
+      "I can't help thinking that if two people had changed places, we might have done it."
+    :truce => "I have tried it on the back of my menu, and no two people changing places would have done it."
     :feud => "There is always the christening. Try them in a different order."
   }
 }

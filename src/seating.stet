@@ -79,9 +79,15 @@ pub fn Seating.clockwise(self) -> List<Person> {
 }
 
 pub fn Seating.swapped(self, one_name: Str, other_name: Str) -> Seating {
+  people = @clockwise()
+  @with_chairs_swapped(chair_of(one_name, people), chair_of(other_name, people))
+}
+
+// Chairs are counted clockwise from Augusta's.
+pub fn Seating.with_chairs_swapped(self, one: Int, other: Int) -> Seating {
   var people = @clockwise()
-  people.swap(chair_of(one_name, people), chair_of(other_name, people))
-  Seating.of(people)
+  people.swap(one, other)
+  Seating.of(people) catch _ { panic("the same people are still seated") }
 }
 
 fn chair_of(name: Str, people: [Person]) -> Int {
