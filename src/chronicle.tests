@@ -227,3 +227,17 @@ test "an aunt who the letter says won't bend doesn't go on to make peace" {
   expect not told.contains("I don't care about the jasmine")
   expect evening.finale.answer.outcome != :peace
 }
+
+fn letter_about(seed: Int, names: [Text]) -> Text {
+  paragraphs(letter(Evening.play(Seating.parse(names), seed))).join(" ")
+}
+
+test "Ambrose isn't blamed for a version that's no worse" {
+  expect letter_about(1, ["ida", "ambrose", "prudence", "juno"])
+    .contains("Ambrose put his fingertips together and pronounced absolution.")
+}
+
+test "it's no pity when Prudence reads back something kinder" {
+  expect letter_about(911, ["prudence", "ambrose", "juno"])
+    .contains("Prudence had taken down the original on the menu.")
+}
