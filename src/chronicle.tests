@@ -1,4 +1,5 @@
 import ./aunt { Reaction }
+import ./listening { effect }
 import ./message { Message }
 import ./reading { guests_named, paragraphs, phrasings, sisters_named }
 import ./tables { GuestCount, any_seating }
@@ -240,4 +241,49 @@ test "Ambrose isn't blamed for a version that's no worse" {
 test "it's no pity when Prudence reads back something kinder" {
   expect letter_about(911, ["prudence", "ambrose", "juno"])
     .contains("Prudence had taken down the original on the menu.")
+}
+
+// Each sentence that passes judgment on a guest, and whether it says that the change did harm.
+const judgments: List<(Guest, Text, Bool)> = [
+  (:ambrose, "Ambrose put his fingertips together and made it very much worse.", true),
+  (:ambrose, "Ambrose put his fingertips together and pronounced absolution.", false),
+  (:prudence, "Prudence had taken down the original on the menu, more's the pity.", true),
+  (:prudence, "Prudence had taken down the original on the menu.", false),
+]
+
+// Checks each judgment in a letter by telling the listener both versions, and returns those found.
+fn checked_judgments(seed: Int, count: GuestCount) -> List<Text> {
+  evening = Evening.play(any_seating(seed, count), seed)
+  var found = List<Text>()
+  for_each_passage(seed, count, (exchange, delivery, passage) => {
+    var blamed_count = 0
+    for (guest, sentence, is_blame) in judgments {
+      if not passage.journey.contains(sentence) { continue }
+      at = delivery.journey.hops.find_where(hop => hop.guest == guest) else panic("it's a carrier")
+      handed = effect(delivery.journey.after(at), delivery.sender, Int(exchange.course), evening)
+      passed =
+        effect(delivery.journey.after(at + 1), delivery.sender, Int(exchange.course), evening)
+      expect is_blame == (passed < handed)
+      if is_blame { blamed_count += 1 }
+      found.push(sentence)
+    }
+
+    // She calls nothing else worse or a pity, apart from Ida's ear.
+    told = passage.journey.replace("her worse ear", "").replace("said much worse in church", "")
+    expect told.count("worse") + told.count("pity") == blamed_count
+  })
+
+  found
+}
+
+test "a guest is blamed just when the listener would take the change less warmly" (
+  seed: Int,
+  count: GuestCount,
+) {
+  _ = checked_judgments(seed, count)
+}
+
+test "at full tables she has every judgment to give, and gives the right one" {
+  found = List.filled_by(200, seed => checked_judgments(seed, 10)).flat_map(each => copy each)
+  expect judgments.all(((_, sentence, _)) => found.has(sentence))
 }

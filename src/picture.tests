@@ -1,6 +1,6 @@
 import math { pi, tau }
 import ./cast { Person, Sister }
-import ./message { Message }
+import ./listening { effect }
 import ./seating { Seating }
 import ./tables { GuestCount, any_seating }
 
@@ -50,18 +50,6 @@ fn captions(panel: [Element]) -> List<(Text, Text)> {
   }
 
   found
-}
-
-// How the listener would have felt, had this been what reached her during the course at `at`.
-fn effect(message: Message, sender: Sister, at: Int, evening: Evening) -> Int {
-  // A table with no guests gives an aunt who has heard nothing yet.
-  var listener = Evening.play(any_seating(0, 0), 0).first
-  for earlier in evening.deliveries()[..2 * at] {
-    if earlier.sender == sender { listener.hear(earlier.journey.delivered()) }
-  }
-
-  listener.hear(message)
-  listener.last_reaction().warmth
 }
 
 test "a course is captioned with what each aunt said, and what her sister heard" (
