@@ -1,8 +1,9 @@
 # Notes
 
 ## Open questions
-- Should the chronicler's opinions have to be right? She may say that a guest made a message worse
-  when it was no worse.
+- Two more of Hester's remarks lean towards an opinion, and nothing makes them true. "Ambrose looked
+  for the good in it, and I am afraid he found some" is said whether or not he did harm. After a feud,
+  "Try them in a different order" doesn't mean that any order brings peace. Should they be earned too?
 
 ## Rules that must always hold
 1. Every change in a message is made by someone who was sitting on its route, in that guest's own
@@ -18,6 +19,7 @@
 7. The same seed and seating always give the same evening.
 8. After a truce, Hester says that changing two places might have brought peace only if a swap does,
    and says that none would only if none does.
+9. She calls a guest's change worse, or a pity, only if it was.
 
 ## Other rules
 - The table is round, so there are two ways from one aunt to the other, and every chair is on one of
@@ -42,6 +44,9 @@
 - The postscript thanks and blames guests by how the aunts would have taken the same remarks without
   them. The picture colors each version of a message by how its listener would take it. So an
   endearment that she doesn't believe counts for nothing in either.
+- A change is worse if the listener would take it less warmly, by any amount, than the version that
+  the guest was handed. If it isn't, Ambrose "pronounced absolution" where he would have "made it very
+  much worse", and Prudence's reading back goes without "more's the pity".
 - The exit code is 2 for a bad command line or seating, and 1 if the output can't be written. It's
   also 2 if the letter and the picture would go to one file, by `--out` or by `>`. That file is left
   as it was, or if there wasn't one, it has just the picture.

@@ -4,15 +4,18 @@ import ./message { Addition }
 import ./pen { Pen }
 import ./relay { Change, Hop, Scene }
 
-pub fn aside(edit pen: Pen, hop: Hop, scene: Scene) -> Text {
+// `is_worse` says whether the listener would take this guest's version less warmly than the one
+// that the guest was handed.
+pub fn aside(edit pen: Pen, hop: Hop, scene: Scene, is_worse: Bool) -> Text {
   if hop.change is some(change) {
-    changed(edit pen, change, scene)
+    changed(edit pen, change, scene, is_worse)
   } else {
     idle(edit pen, hop.guest)
   }
 }
 
-fn changed(edit pen: Pen, change: Change, scene: Scene) -> Text {
+// A judgment goes in a phrase's blank, so that the pen counts both forms as one phrase.
+fn changed(edit pen: Pen, change: Change, scene: Scene, is_worse: Bool) -> Text {
   match change {
     :lost_addition(addition) => pen.vary(
       [
@@ -60,23 +63,29 @@ fn changed(edit pen: Pen, change: Change, scene: Scene) -> Text {
       "Ida had it repeated twice, and got it wrong with confidence.",
       "Ida took it in her bad ear. (The other is her worse ear.)",
     ])
-    :pardoned => pen.vary([
-      "Ambrose saw at once what a Christian must mean by this.",
-      "Ambrose looked for the good in it, and I am afraid he found some.",
-      "Ambrose put his fingertips together and made it very much worse.",
-    ])
+    :pardoned => pen.vary(
+      [
+        "Ambrose saw at once what a Christian must mean by this.",
+        "Ambrose looked for the good in it, and I am afraid he found some.",
+        "Ambrose put his fingertips together and %.",
+      ],
+      if is_worse { "made it very much worse" } else { "pronounced absolution" },
+    )
     :apologized => pen.vary([
       "Ambrose knows a contrite heart when he hears one, and often when he doesn't.",
       "Ambrose rendered it into the language of the Prayer Book.",
       "Ambrose received it as a confession, from habit.",
       "Ambrose bowed his head, and gave what he felt to be the spirit of it.",
     ])
-    :read_back => pen.vary([
-      "Prudence said that was not what the witness said, and read it back.",
-      "Prudence had taken down the original on the menu, more's the pity.",
-      "Prudence turned back a page and corrected the record.",
-      "Prudence, who can hear a whisper across the Old Bailey, put it all back.",
-    ])
+    :read_back => pen.vary(
+      [
+        "Prudence said that was not what the witness said, and read it back.",
+        "Prudence had taken down the original on the menu%.",
+        "Prudence turned back a page and corrected the record.",
+        "Prudence, who can hear a whisper across the Old Bailey, put it all back.",
+      ],
+      if is_worse { ", more's the pity" } else { "" },
+    )
     :struck_hearsay => pen.vary([
       "Prudence struck out the rest as hearsay.",
       "Prudence ruled that the additions were not evidence.",
@@ -155,11 +164,12 @@ test "an aside names the guest who carried the message, and no other" (
   carrier: Guest,
   heard: message.Message,
   scene: Scene,
+  is_worse: Bool,
   seed: Int,
 ) {
   var pen = Pen.new(seed)
   for _ in 0..6 {
-    sentence = aside(edit pen, relay.retell(carrier, heard, scene), scene)
+    sentence = aside(edit pen, relay.retell(carrier, heard, scene), scene, is_worse)
     expect Guest.all.filter(guest => sentence.contains(guest.first_name)) == [carrier]
   }
 }

@@ -2,11 +2,11 @@ import ./history { Tone, Topic }
 import ./message { Remark }
 import ./reading { phrasings }
 
-// Everything that could be said about the last guest on this route.
+// Everything that could be said about the last guest on this route, if it went badly.
 fn asides_on(route: [Guest], topic: Topic = :piano, tone: Tone = :jab) -> List<Text> {
   scene = Scene { remark: Remark { topic, tone, look: :smug }, course: :soup, whim: 0 }
   hop = relay.carry(scene, route).hops[route.size - 1]
-  phrasings((edit pen) => aside(edit pen, hop, scene))
+  phrasings((edit pen) => aside(edit pen, hop, scene, is_worse: true))
 }
 
 fn tells(route: [Guest], sign: Str) -> Bool { asides_on(route).any(each => each.contains(sign)) }
@@ -36,5 +36,23 @@ test "Lucian is said to drop the word that he did drop" {
   for sentence in asides_on([:lucian], topic, tone) {
     [_, word, _] = sentence.split('"').list() else panic("he's quoted once")
     expect line.words.relayed.count(word) == line.softened().count(word) + 1
+  }
+}
+
+test "sparing a guest the blame changes no other word" (seed: Int, verdicts: List<Bool>) {
+  scene = Scene {
+    remark: Remark { topic: :piano, tone: :jab, look: :smug },
+    course: :soup,
+    whim: 0,
+  }
+
+  hop = relay.carry(scene, [:ambrose, :prudence]).hops[each(0, 1)]
+  var fair = Pen.new(seed), harsh = Pen.new(seed)
+  for is_worse in verdicts {
+    blame = aside(edit harsh, hop, scene, is_worse: true)
+    spared = blame
+      .replace("made it very much worse", "pronounced absolution")
+      .replace(", more's the pity", "")
+    expect aside(edit fair, hop, scene, is_worse) == if is_worse { blame } else { spared }
   }
 }

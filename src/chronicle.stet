@@ -15,7 +15,7 @@ pub fn letter(evening: Evening) -> Text uses nothing {
   pen.paragraph("Dearest Nell,")
   greet(edit pen, evening)
   introduce(edit pen, evening.seating)
-  for exchange in evening.exchanges { tell_course(edit pen, exchange) }
+  for exchange in evening.exchanges { tell_course(edit pen, exchange, evening) }
   tell_finale(edit pen, evening)
   pen.paragraph("Your loving godmother,")
   pen.lines("Hester")
@@ -84,16 +84,16 @@ fn introduce_side(edit pen: Pen, seating: Seating, side: Side, from: Sister) {
   }
 }
 
-fn tell_course(edit pen: Pen, exchange: Exchange) {
+fn tell_course(edit pen: Pen, exchange: Exchange, evening: Evening) {
   pen.heading("The {exchange.course.name}")
   setting = pen.vary(exchange.course.dishes())
   pen.paragraph("{setting} {address(edit pen, exchange.remark, exchange.remark.sender.first_name)}")
   pen.paragraph("({exchange.remark.journey.scene.remark.topic.grievance().story})")
-  tell_journey(edit pen, exchange.remark)
+  tell_journey(edit pen, exchange.remark, evening)
   pen.paragraph(
     "{tell_arrival(edit pen, exchange.remark)} {address(edit pen, exchange.reply, "She")}"
   )
-  tell_journey(edit pen, exchange.reply)
+  tell_journey(edit pen, exchange.reply, evening)
   pen.paragraph(tell_arrival(edit pen, exchange.reply))
   pen.paragraph(tell_dance(exchange))
 }
@@ -106,11 +106,12 @@ fn address(edit pen: Pen, delivery: Delivery, speaker: Str) -> Text {
 }
 
 // Quotes the message after each change, and always as it arrived.
-fn tell_journey(edit pen: Pen, delivery: Delivery) {
+fn tell_journey(edit pen: Pen, delivery: Delivery, evening: Evening) {
   journey = delivery.journey
+  warmths = evening.warmths_along(delivery)
   pen.gap()
   for at, hop in journey.hops {
-    pen.lines(aside(edit pen, hop, journey.scene), 4)
+    pen.lines(aside(edit pen, hop, journey.scene, is_worse: warmths[at + 1] < warmths[at]), 4)
     if hop.change is not none or at == journey.hops.size - 1 {
       pen.lines("\"{hop.message.words()}\"", 8)
     }

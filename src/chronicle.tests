@@ -243,6 +243,12 @@ test "it's no pity when Prudence reads back something kinder" {
     .contains("Prudence had taken down the original on the menu.")
 }
 
+test "blame that was earned stands" {
+  expect letter_about(248, ["ambrose", "prudence"]).contains("and made it very much worse.")
+  expect letter_about(911, ["prudence", "ambrose", "juno"]).contains("and made it very much worse.")
+  expect letter_about(553, ["prudence", "otto", "barnaby"]).contains("menu, more's the pity.")
+}
+
 // Each sentence that passes judgment on a guest, and whether it says that the change did harm.
 const judgments: List<(Guest, Text, Bool)> = [
   (:ambrose, "Ambrose put his fingertips together and made it very much worse.", true),

@@ -190,3 +190,13 @@ fn converse(
 pub fn Evening.deliveries(self) -> List<Delivery> {
   @exchanges.flat_map(exchange => [exchange.remark, exchange.reply])
 }
+
+// How the listener would have taken the message each time that it was spoken, from its sender's
+// own words to those that reached her.
+pub fn Evening.warmths_along(self, delivery: Delivery) -> List<Int> {
+  listener = if delivery.sender == @first.sister { @second } else { @first }
+  earlier = listener.heard[..Int(delivery.journey.scene.course)]  // She hears one message a course.
+  List.filled_by(delivery.journey.hops.size + 1, count => {
+    listener.if_told(earlier + [delivery.journey.after(count)]).last_reaction().warmth
+  })
+}

@@ -52,23 +52,13 @@ fn course_panel(exchange: Exchange, evening: Evening) -> Panel {
   ]
   var y = 186
   for (delivery, radius) in [(exchange.remark, 90.0), (exchange.reply, 70.0)] {
-    warmths = warmths_along(delivery, Int(exchange.course), evening)
+    warmths = evening.warmths_along(delivery)
     parts.push(aunt_face(delivery.sender.other(), delivery.reaction.warmth, seating))
     parts.push(arrows(delivery, warmths, exchange.side, seating, radius))
     parts.push(said_and_heard(delivery, warmths[0], edit y))
   }
 
   Panel { drawing: "{parts}", depth: y }
-}
-
-// How the listener would have taken the message each time that it was spoken, from its sender's
-// own words to those that reached her. `earlier_count` messages had reached her before it.
-fn warmths_along(delivery: Delivery, earlier_count: Size, evening: Evening) -> List<Int> {
-  listener = if delivery.sender == evening.first.sister { evening.second } else { evening.first }
-  List.filled_by(delivery.journey.hops.size + 1, count => {
-    told = listener.heard[..earlier_count] + [delivery.journey.after(count)]
-    listener.if_told(told).last_reaction().warmth
-  })
 }
 
 fn said_and_heard(delivery: Delivery, warmth_as_said: Int, edit y: Int) -> Html {
