@@ -238,6 +238,51 @@ test "an aunt's face shows how she took what reached her, and then how it ended"
   }
 }
 
+// What the element at `at` shows of an aunt's looks, going by its shape and color.
+fn feature_at(at: Int, panel: [Element]) -> Text? {
+  element = panel[at]
+  is_round = element.tag.starts_with("circle")
+  match element.get("fill") {
+    "#9b9ba3" => if is_round { "grey bun" } else { "grey hair" }
+    "#c1592c" => if is_round { "red bun" } else { "red hair" }
+    "#8e4a9e" => "feather"
+    "#d4a017" => "earring"
+    "none" if element.get("stroke") == "#27365c" => {
+      lenses = panel[at + 1..at + 3]
+      if lenses.all(lens => lens.tag.starts_with("circle")) { "spectacles" } else { none }
+    }
+    else => none
+  }
+}
+
+// Checks that each aunt's features are drawn at her own name in every panel, and at nobody else's.
+fn check_portraits(evening: Evening) {
+  for panel in panels_of(evening) {
+    tags = name_tags(panel)
+    var drawn = Map<Person, List<Text>>(), angle = 0.0
+    for at, element in panel {
+      if element.tag.starts_with("g transform") { angle = element.angle() }
+      if feature_at(at, panel) is some(feature) {
+        drawn.get_or_insert(nearest(tags, angle).person, []).push(feature)
+      }
+    }
+
+    expect drawn.size == 2
+    expect drawn[:aunt(:augusta)].sorted() == ["grey bun", "grey hair", "spectacles"]
+    expect drawn[:aunt(:vivienne)].sorted() == ["earring", "earring", "feather", "red hair"]
+  }
+}
+
+test "the spectacles are at Augusta's name in all three panels, and the feather at Vivienne's" {
+  evening = Evening.play(Seating.parse(["pip", "felix"]), 102)
+  expect panels_of(evening).size == 3
+  check_portraits(evening)
+}
+
+test "each aunt is drawn as herself, wherever she sits" (seed: Int, count: GuestCount) {
+  check_portraits(Evening.play(any_seating(seed, count), seed))
+}
+
 test "the panels follow in reading order, and none hides another" (seed: Int, count: GuestCount) {
   evening = Evening.play(any_seating(seed, count), seed)
   panels = panels_of(evening)
