@@ -233,6 +233,13 @@ fn letter_about(seed: Int, names: [Text]) -> Text {
   paragraphs(letter(Evening.play(Seating.parse(names), seed))).join(" ")
 }
 
+test "Augusta is shown to be stung when she was" {
+  evening = Evening.play(Seating.parse(["otto", "lucian"]), 2)
+  expect evening.exchanges[1].reply.reaction.feeling == :stung
+  expect chapter_on(:fish, letter(evening)).reply.arrival
+    == "Augusta breathed in through her nose for some time."
+}
+
 test "Ambrose isn't blamed for a version that's no worse" {
   expect letter_about(1, ["ida", "ambrose", "prudence", "juno"])
     .contains("Ambrose put his fingertips together and pronounced absolution.")
