@@ -68,3 +68,98 @@ test "the silence is broken over the first grievance, at the table as it was lai
   expect told.contains("the person at her elbow") == (count > 0 and is_side_by_side)
   expect told.contains("run out of relations") == (count > 0 and evening.exchanges.size < 5)
 }
+
+// What gives away the grievance that each part of the last words is about.
+fn signs_of(topic: Topic) -> LastWords {
+  (charge, comeback, confession, truth, sequel) = match topic {
+    :jasmine =>
+      ("overwater", "still walk past it", "care about the jasmine", "I water it", "repot it")
+    :morris =>
+      ("You sank", "sunk it deeper", "about the car", "came in after me", "avoid the harbour")
+    :postcard => (
+      "You sent one postcard",
+      "more use out of it",
+      "that winter",
+      "sent the tram",
+      "Lisbon in the spring",
+    )
+    :trifle => (
+      "You stole the Christmas",
+      "like eating",
+      "It serves twelve",
+      "put it in the magazine",
+      "with one trifle",
+    )
+    :piano =>
+      ("sold our piano", "sell it again", "play my half", "at the top end", "took over its piano")
+    :sailor => (
+      "sent Anders away",
+      "take much sending",
+      "remember his face",
+      "He was married",
+      "to his wife",
+    )
+    :matinee => (
+      "walked out",
+      "he was the author",
+      "on the stage",
+      "from the cloakroom",
+      "the whole second act",
+    )
+    :locket => ("my locket", "buried in it", "hideous locket", "Whose picture", "alternate weeks")
+  }
+
+  LastWords { charge, comeback, confession, truth, sequel }
+}
+
+table story_sign(topic: Topic) -> Str {
+  :jasmine  => "carried the jasmine"
+  :morris   => "off the end of the slipway"
+  :postcard => "had a tram on it"
+  :trifle   => "changed the sherry"
+  :piano    => "learned duets"
+  :sailor   => "His name was Anders"
+  :matinee  => "understudied"
+  :locket   => "locket was promised"
+}
+
+test "each grievance has its own last words, each in its own place" {
+  topic = each(Topic.all)
+  (words, signs) = (last_words(topic), signs_of(topic))
+  expect words.charge.contains(signs.charge)
+  expect words.comeback.contains(signs.comeback)
+  expect words.confession.contains(signs.confession)
+  expect words.truth.contains(signs.truth)
+  expect words.sequel.contains(signs.sequel)
+  expect topic.grievance().story.words().list().join(" ").contains(story_sign(topic))
+}
+
+test "the finale has the parts that its ending calls for, and none from another grievance" {
+  for seed in 0..300 {
+    evening = Evening.play(any_seating(seed, seed % 11), seed)
+    (told, finale) = (told_finale(evening), evening.finale)
+    is_peace = finale.answer.outcome == :peace
+    for topic in Topic.all {
+      signs = signs_of(topic)
+      for (sign, is_called_for) in [
+        (signs.charge, finale.opening != :confession),
+        (signs.comeback, finale.answer == :retort),
+        (signs.confession, finale.opening == :confession or is_peace),
+        (signs.truth, is_peace),
+        (signs.sequel, is_peace),
+        (story_sign(topic), evening.exchanges.is_empty()),
+      ] {
+        expect told.contains(sign) == (topic == finale.topic and is_called_for)
+      }
+
+      expect told.contains("asking about {topic.subject}")
+        == (topic == finale.topic and finale.answer is :translation | :denial)
+    }
+  }
+}
+
+test "peace over the sailor ends with a drink to his wife" {
+  told = told_finale(Evening.play(Seating.parse(["pip", "felix"]), 102))
+  expect told.contains("He was married, Viv.")
+  expect told.ends_with("They were last seen drinking to his wife, poor woman.")
+}
