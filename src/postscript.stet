@@ -88,7 +88,27 @@ fn has_swap_for_peace(evening: Evening) -> Bool {
   false
 }
 
+const swap_might_do =
+  "I can't help thinking that if two people had changed places, we might have done it."
+
+const no_swap_would =
+  "I have tried it on the back of my menu, and no two people changing places would have done it."
+
 fn prospects(evening: Evening) -> Text {
+  // Nell is never sent after a swap that isn't there, or put off one that is.
+  spec chair_count = evening.seating.guest_count() + 2
+  claim if result == swap_might_do {
+    any one in 0..chair_count {
+      any other in 0..one { outcome_if_swapped(evening, one, other) == :peace }
+    }
+  }
+
+  claim if result == no_swap_would {
+    every one in 0..chair_count {
+      every other in 0..one { outcome_if_swapped(evening, one, other) != :peace }
+    }
+  }
+
   for aunt in [evening.second, evening.first] {
     if aunt.temper == :granite {
       return "Don't blame your seating plan. Nothing would have got all the way through to {aunt.sister.first_name} tonight."
@@ -103,9 +123,8 @@ fn prospects(evening: Evening) -> Text {
     :peace => "Keep the seating plan, but don't count on its working twice."
     _ if evening.seating.guest_count() == 1 =>
       "One messenger isn't much to work with. Next time, spare them another."
-    :truce if has_swap_for_peace(evening) =>
-      "I can't help thinking that if two people had changed places, we might have done it."
-    :truce => "I have tried it on the back of my menu, and no two people changing places would have done it."
+    :truce if has_swap_for_peace(evening) => swap_might_do
+    :truce => no_swap_would
     :feud => "There is always the christening. Try them in a different order."
   }
 }
