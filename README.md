@@ -16,7 +16,8 @@ out the dinner and writes to the bride, who missed it:
 > *"She asked about Mother's jasmine, and she's nearly crying."*
 
 Guests leave to dance after each course, until the sisters have to say something themselves. It ends
-in peace, a truce or more feud.
+in peace, a truce or more feud. After a truce, the letter only hints at a swap if one would bring
+peace.
 
 ## Running it
 Build it with `stet build -o tmp/kindly`, and then:
@@ -48,6 +49,9 @@ draws the table at each course, with the path of every message.
   mirror images.
 - Who begins, and each aunt's mood and grievances, depend on the seed alone. If either sister is
   unbending, no seating brings peace. With no guests, it's a truce.
+- If the advice that's chosen for the last postscript is that changing two places might have brought
+  peace, then swapping some pair of chairs does, on the same seed. If it's that none would, then no
+  pair does. Making the swap, and which evenings get that advice, are only tested.
 - The call that picks a random seed is never made when `--seed` is given. The compiler also keeps the
   evening, the letter and the picture from using the clock, files or fresh random numbers.
 
@@ -64,12 +68,17 @@ of it. They don't rule out a panic: indexes and sums are checked as the program 
 - The letter, which is read back and compared with generated evenings: who sat where, who is
   addressed, who made each version, who reacts and to which words, who left and who stayed, who
   speaks in the finale, and whom the postscripts name.
-- The picture, in the same way: the seats, names, empty chairs, arrows, colors, smiles, captions and verdict.
+- That Hester calls a guest's change worse, or a pity, only if the listener would take it less warmly
+  than the version that the guest was handed.
+- That each phrase for an aunt's feeling or look goes with its own occasion, and that the last words
+  are all about one grievance.
+- The picture, read back like the letter: the seats, names, empty chairs, arrows, colors, smiles,
+  captions and verdict, and that each aunt has her own hair, and her spectacles or feather.
 - That the same chairs empty whichever guests are in them.
 - The odds, and with them that peace is possible and that unbending evenings occur. Each aunt is
   unbending on about one seed in ten. On a sample of risked seatings, each outcome comes at least one
   time in five, at least 95% of swaps change what an aunt hears, and at least a quarter change the
   outcome.
 
-Nothing checks that each of the chronicler's phrases suits its occasion, beyond a sample of them, or
-what the aunts' portraits look like.
+Nothing checks that the chronicler's other phrases suit their occasions, beyond a sample of them, or
+that the aunts' portraits are well drawn.
