@@ -1,9 +1,7 @@
 # Notes
 
 ## Open questions
-- Two more of Hester's remarks lean towards an opinion, and nothing makes them true. "Ambrose looked
-  for the good in it, and I am afraid he found some" is said whether or not he did harm. After a feud,
-  "Try them in a different order" doesn't mean that any order brings peace. Should they be earned too?
+None.
 
 ## Rules that must always hold
 1. Every change in a message is made by someone who was sitting on its route, in that guest's own
@@ -20,12 +18,18 @@
 8. After a truce, Hester says that changing two places might have brought peace only if a swap does,
    and says that none would only if none does.
 9. She calls a guest's change worse, or a pity, only if it was.
+10. A family changes only what people are called. With the same seed, and the same parts in the same
+    chairs, it's the same evening, phrase for phrase.
+11. A name at the table means one person, and whoever plays a part is named for all that the part
+    does.
+12. The last line, run as printed, gives the same letter.
 
 ## Other rules
 - The table is round, so there are two ways from one aunt to the other, and every chair is on one of
   them. Sisters who sit side by side send everything the long way.
-- A seating is any of the ten guests, each at most once, with both aunts or neither. A risked one has
-  Otto, Lucian, Pip and five others, four to a side.
+- A seating is any of the invited guests, each at most once, with both aunts or neither. A risked one
+  has every guest that the family casts, with the odd one on the window side. If it casts none, a
+  risked one has Otto, Lucian, Pip and five others, four to a side.
 - The sisters take turns to open a course with a grievance. The remark goes to the speaker's left,
   or to her right if the left is empty, and the reply comes back the same way.
 - The two sides take turns while both have guests, even when they're uneven. So a message can have
@@ -47,6 +51,21 @@
 - A change is worse if the listener would take it less warmly, by any amount, than the version that
   the guest was handed. If it isn't, Ambrose "pronounced absolution" where he would have "made it very
   much worse", and Prudence's reading back goes without "more's the pity".
+- "I am afraid he found some" and "Try them in a different order" promise nothing, so they needn't be
+  earned.
+- Each pronoun that means a guest follows whoever plays that guest, in the usual descriptions too.
+  One that means an aunt stays, and so does every other word, such as Ambrose's cassock.
+- A name's letters may carry accents and vowel signs. Each hyphen or apostrophe, straight or curly,
+  has a letter on both sides. Lines are filled by counting Unicode characters, and so are a name's 15,
+  after joining its accents to their letters.
+- Two names are one if they differ only in case, or in how an accent was typed. So Strauß is STRAUSS,
+  and the Turkish dotted and dotless i are one letter. Pet names may be shared.
+- In a family file, parts and `he` or `she` may be in either case. A comment takes a whole line. A line
+  is bad if it isn't UTF-8, or has nothing after a comma that calls for a pet name or a description.
+- Long names widen the picture's panels, and are never shrunk or cut.
+- The last line writes a file whose name begins with a dash as `--family=-x`, so that it runs.
+- A family file is refused, with exit code 2, if it can't be read, has a bad line, gives two invited
+  people one name, or is where the letter or the picture would go, even by `>>`.
 - The exit code is 2 for a bad command line or seating, and 1 if the output can't be written. It's
   also 2 if the letter and the picture would go to one file, by `--out` or by `>`. That file is left
   as it was, or if there wasn't one, it has just the picture.
