@@ -1,26 +1,34 @@
-// The people who may be seated at Table Nine.
+// The parts at Table Nine, and the people who play them unless a family does.
 
-pub table Sister | first_name: Str {
-  augusta        | "Augusta"
-  vivienne       | "Vivienne"
+pub table Sister | first_name: Str | pet_name: Str {
+  augusta        | "Augusta"       | "Gussie"
+  vivienne       | "Vivienne"      | "Viv"
 }
 
 pub fn Sister.other(self) -> Sister {
   if self == :augusta { :vivienne } else { :augusta }
 }
 
-pub table Guest | first_name: Str | title: Str       | habit: Str {
-  otto          | "Otto"          | "Uncle Otto"     | "has never reached the end of a sentence"
-  lucian        | "Lucian"        | "Cousin Lucian"  | "was an ambassador, and drops the worst word"
-  pip           | "Pip"           | "little Pip"     | "is six, and says how people look"
-  ida           | "Ida"           | "Great-Aunt Ida" | "has left her hearing aid in the taxi"
-  dolores       | "Dolores"       | "Cousin Dolores" | "always knows a little more than was said"
-  felix         | "Felix"         | "Cousin Felix"   | "writes romances, and can't leave work at home"
-  ambrose       | "Ambrose"       | "Canon Ambrose"  | "hears either pardon or repentance in everything"
-  prudence      | "Prudence"      | "Miss Prudence"  | "is a court stenographer, and has brought her pad"
-  juno          | "Juno"          | "young Juno"     | "is fifteen, and misses the start of everything"
-  barnaby       | "Barnaby"       | "Cousin Barnaby" | "has had nothing since lunch"
+pub table Pronouns | they: Str | them: Str | their: Str | theirs: Str | themself: Str {
+  he               | "he"      | "him"     | "his"      | "his"       | "himself"
+  she              | "she"     | "her"     | "her"      | "hers"      | "herself"
 }
+
+// A % in a habit stands for "his" or "her".
+pub table Guest | first_name: Str | title: Str       | pronouns: Pronouns | habit: Str {
+  otto          | "Otto"          | "Uncle Otto"     | :he                | "has never reached the end of a sentence"
+  lucian        | "Lucian"        | "Cousin Lucian"  | :he                | "was an ambassador, and drops the worst word"
+  pip           | "Pip"           | "little Pip"     | :he                | "is six, and says how people look"
+  ida           | "Ida"           | "Great-Aunt Ida" | :she               | "has left % hearing aid in the taxi"
+  dolores       | "Dolores"       | "Cousin Dolores" | :she               | "always knows a little more than was said"
+  felix         | "Felix"         | "Cousin Felix"   | :he                | "writes romances, and can't leave work at home"
+  ambrose       | "Ambrose"       | "Canon Ambrose"  | :he                | "hears either pardon or repentance in everything"
+  prudence      | "Prudence"      | "Miss Prudence"  | :she               | "is a court stenographer, and has brought % pad"
+  juno          | "Juno"          | "young Juno"     | :she               | "is fifteen, and misses the start of everything"
+  barnaby       | "Barnaby"       | "Cousin Barnaby" | :he                | "has had nothing since lunch"
+}
+
+pub fn Guest.description(self, pronouns: Pronouns) -> Text { @habit.replace("%", pronouns.their) }
 
 pub type Person = aunt(Sister) | guest(Guest)
 
@@ -47,7 +55,7 @@ pub fn guest_list() -> Text {
   }
 
   for guest in Guest.all {
-    list.add("{guest.name.pad_end(10)}{guest.title} {guest.habit}\n")
+    list.add("{guest.name.pad_end(10)}{guest.title} {guest.description(guest.pronouns)}\n")
   }
 
   list

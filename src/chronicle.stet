@@ -80,7 +80,7 @@ fn introduce_side(edit pen: Pen, seating: Seating, side: Side, from: Sister) {
   pen.gap()
   for at, guest in guests {
     stop = if at == guests.size - 1 { "." } else { ";" }
-    pen.lines("{guest.title}, who {guest.habit}{stop}", 4)
+    pen.lines("{guest.title}, who {guest.description(guest.pronouns)}{stop}", 4)
   }
 }
 

@@ -1,0 +1,100 @@
+test "a family file casts its parts, and leaves the rest as they are" {
+  family = Family.parse("""
+    # Comments and blank lines are skipped.
+    pip: little Sam, he, is nine, and misses nothing
+
+    nell: Priya
+    augusta: Margaret, Peggy
+    ida: the Very Reverend Émile, he
+    otto: Edith, she
+    """)
+  expect (family.bride, family.godmother) == ("Priya", "Hester")
+  expect Sister.all.map(sister => family.aunt(sister)) == ["Margaret", "Vivienne"]
+  expect Sister.all.map(sister => family.pet_name(sister)) == ["Peggy", "Viv"]
+  expect family.cast_guests().map(guest => family.guest(guest)) == [
+    Player {
+      name: "Edith",
+      title: "Edith",
+      pronouns: :she,
+      description: "has never reached the end of a sentence",
+    },
+    Player {
+      name: "Sam",
+      title: "little Sam",
+      pronouns: :he,
+      description: "is nine, and misses nothing",
+    },
+    Player {
+      name: "Émile",
+      title: "the Very Reverend Émile",
+      pronouns: :he,
+      description: "has left his hearing aid in the taxi",
+    },
+  ]
+}
+
+test "an aunt with no pet name is called by her name" {
+  expect Family.parse("vivienne: Zoë").pet_name(:vivienne) == "Zoë"
+}
+
+test "spaces, line endings, a byte-order mark and the case of a part make no difference" {
+  expect Family.parse(
+    "\u{feff} Otto\t:  Dr.  Jo\u{a0}, SHE , is #1: ask her \r\n  # no\r\n \r\nhester:Joan"
+  ) == Family.parse("hester: Joan\notto: Dr. Jo, she, is #1: ask her\n")
+  expect Family.parse("") == usual
+}
+
+test "the usual ten are invited, unless the file casts a guest" {
+  expect Family.parse("augusta: Jo").invited().size == 12
+  expect Family.parse("juno: Stan, he\nlucian: Ola, she").invited()
+    == [:aunt(:augusta), :aunt(:vivienne), :guest(:lucian), :guest(:juno)]
+}
+
+const bad_lines: List<(Text, Problem)> = [
+  ("Priya", :no_colon),
+  ("bob: Bob, he", :unknown_part),
+  (": Bob", :unknown_part),
+  ("HESTER: Joan", :given_twice),
+  ("nell:", :bad_name),
+  ("nell: Priya, she", :bad_name),
+  ("nell: Priya # the bride", :bad_name),
+  ("augusta: Aunt Margaret", :bad_name),
+  ("augusta: Margaret,", :bad_name),
+  ("augusta: Margaret, Peggy, she", :bad_name),
+  ("otto: , he", :bad_name),
+  ("otto: Mr. Okafor-Williamsy, he", :bad_name),
+  ("otto: Grandma Edith", :no_pronoun),
+  ("otto: Edith, they", :no_pronoun),
+  ("otto: Edith, is ninety, she", :no_pronoun),
+  ("otto: Edith, she, ", :no_description),
+]
+
+test "the first bad line is the one reported, counting every line" {
+  (line, problem) = each(bad_lines)
+  expect Family.parse("# Table Nine\n\nhester: Joan\n{line}\nnonsense") fails :bad_line(4, problem)
+}
+
+test "a line in another encoding is a bad line" {
+  expect Family.parse(concat(["\nnell: Zo", [0xeb]])) fails :bad_line(2, :not_utf8)
+}
+
+test "two who are invited can't share a name" {
+  expect Family.parse("pip: ZOË, he\nvivienne: Zoë") fails :same_name(
+    "Zoë (as vivienne)",
+    "ZOË (as pip)",
+  )
+  expect Family.parse("augusta: dolores") fails :same_name(
+    "dolores (as augusta)",
+    "Dolores (as dolores)",
+  )
+  expect Family.parse("otto: Aunt Vivienne, she") fails :same_name(_, _)
+}
+
+test "a name is free if it's only Nell's, Hester's, a pet name or that of someone left out" {
+  family = Family.parse("nell: Ida\nhester: Ida\naugusta: Dolores, Ida\notto: Ida, she")
+  expect family.invited().map(person => family.name_of(person)) == ["Dolores", "Vivienne", "Ida"]
+}
+
+test "any file is read or refused" (start: Person, rest: List<u8>) {
+  _ = Family.parse(concat(["{start.name()}:", rest])) catch e { expect e.message() != "" }
+}
