@@ -3,6 +3,7 @@ import ./asides { aside }
 import ./aunt { Aunt }
 import ./cast { Guest, Sister }
 import ./evening { Delivery, Evening, Exchange }
+import ./family { Family, Player, usual }
 import ./last_words { tell_finale }
 import ./manners { manner, reception }
 import ./menu { Course }
@@ -10,8 +11,8 @@ import ./pen { Pen, listed }
 import ./postscript { add_postscripts }
 import ./seating { Seating, Side }
 
-pub fn letter(evening: Evening) -> Text uses nothing {
-  var pen = Pen.new(evening.seed)
+pub fn letter(evening: Evening, family: Family = usual) -> Text uses nothing {
+  var pen = Pen.new(evening.seed, family)
   pen.paragraph("Dearest Nell,")
   greet(edit pen, evening)
   introduce(edit pen, evening.seating)
@@ -80,7 +81,8 @@ fn introduce_side(edit pen: Pen, seating: Seating, side: Side, from: Sister) {
   pen.gap()
   for at, guest in guests {
     stop = if at == guests.size - 1 { "." } else { ";" }
-    pen.lines("{guest.title}, who {guest.description(guest.pronouns)}{stop}", 4)
+    player = pen.family.guest(guest)
+    pen.lines("{player.title}, who {player.description}{stop}", 4)
   }
 }
 
@@ -95,12 +97,12 @@ fn tell_course(edit pen: Pen, exchange: Exchange, evening: Evening) {
   )
   tell_journey(edit pen, exchange.reply, evening)
   pen.paragraph(tell_arrival(edit pen, exchange.reply))
-  pen.paragraph(tell_dance(exchange))
+  pen.paragraph(tell_dance(exchange, pen.family))
 }
 
 fn address(edit pen: Pen, delivery: Delivery, speaker: Str) -> Text {
   remark = delivery.journey.scene.remark
-  messenger = delivery.journey.hops[0].guest.first_name
+  messenger = pen.family.guest(delivery.journey.hops[0].guest).name
   approach = pen.vary(["turned to %", "addressed %", "leaned towards %", "spoke to %"], messenger)
   "{speaker} {approach}, {manner(edit pen, remark.look)}. \"{remark.words()}\""
 }
@@ -122,16 +124,16 @@ fn tell_arrival(edit pen: Pen, delivery: Delivery) -> Text {
   reception(edit pen, delivery.sender.other(), delivery.journey.delivered(), delivery.reaction)
 }
 
-fn tell_dance(exchange: Exchange) -> Text {
+fn tell_dance(exchange: Exchange, family: Family) -> Text {
   var sentences = Text(tune(exchange.course))
-  for dancer in exchange.dancers { sentences.add(" {departure(dancer)}") }
+  for dancer in exchange.dancers { sentences.add(" {departure(dancer, family.guest(dancer))}") }
 
   staying = exchange.seated.side(exchange.side).filter(guest => not exchange.dancers.has(guest))
   if staying.is_empty() {
     sentences + " There was nobody left on {exchange.side.place()}."
   } else {
-    sentences
-      + " That left {listed(staying.map(guest => guest.first_name))} on {exchange.side.place()}."
+    names = staying.map(guest => family.guest(guest).name)
+    sentences + " That left {listed(names)} on {exchange.side.place()}."
   }
 }
 
@@ -143,15 +145,18 @@ table tune(course: Course) -> Str {
   :cake   => "They called the last waltz."
 }
 
-table departure(guest: Guest) -> Str {
-  :otto     => "Otto got up, forgot why, and was danced away by a bridesmaid."
-  :lucian   => "Lucian was recalled to the floor for talks with the groom's mother."
-  :pip      => "Pip went off to slide on his knees."
-  :ida      => "Ida, who took it for the Charleston, went and did that."
-  :dolores  => "Dolores saw two people dancing who shouldn't be, and went for a closer look."
-  :felix    => "Felix caught a stranger's eye across the crowded room, and had to go."
-  :ambrose  => "Ambrose gathered up his cassock and proved surprisingly light on his feet."
-  :prudence => "Prudence adjourned, with the best man."
-  :juno     => "Juno said that dancing was embarrassing, and was next seen in the middle of it."
-  :barnaby  => "Barnaby danced off in the direction of the kitchens."
+fn departure(guest: Guest, player: Player) -> Text {
+  (name, pronouns) = (player.name, player.pronouns)
+  match guest {
+    :otto => "{name} got up, forgot why, and was danced away by a bridesmaid."
+    :lucian => "{name} was recalled to the floor for talks with the groom's mother."
+    :pip => "{name} went off to slide on {pronouns.their} knees."
+    :ida => "{name}, who took it for the Charleston, went and did that."
+    :dolores => "{name} saw two people dancing who shouldn't be, and went for a closer look."
+    :felix => "{name} caught a stranger's eye across the crowded room, and had to go."
+    :ambrose => "{name} gathered up {pronouns.their} cassock and proved surprisingly light on {pronouns.their} feet."
+    :prudence => "{name} adjourned, with the best man."
+    :juno => "{name} said that dancing was embarrassing, and was next seen in the middle of it."
+    :barnaby => "{name} danced off in the direction of the kitchens."
+  }
 }

@@ -1,12 +1,20 @@
 // Lays out a letter as plain text, and keeps its writer from repeating herself.
 import random
 import unicode/wrapping
+import ./family { Family, usual }
 
 pub const width = 76
 
-pub type Pen { rng: random.Rng, uses: Map<Text, Int> = Map(), pub readonly page: Text = "" }
+pub type Pen {
+  pub readonly family: Family,  // what she calls everybody
+  rng: random.Rng,
+  uses: Map<Text, Int> = Map(),
+  pub readonly page: Text = "",
+}
 
-pub fn Pen.new(seed: Int) -> Pen { Pen { rng: random.stream(seed, 2) } }
+pub fn Pen.new(seed: Int, family: Family = usual) -> Pen {
+  Pen { family, rng: random.stream(seed, 2) }
+}
 
 // Picks one of the phrases that have been used least, and puts `blank` in place of its %.
 pub fn Pen.vary(edit self, phrases: [Str], blank: Str = "") -> Text {
@@ -20,7 +28,7 @@ pub fn Pen.vary(edit self, phrases: [Str], blank: Str = "") -> Text {
 // Fills lines with the words of `text`, however it was broken before.
 pub fn Pen.lines(edit self, text: Str, indent: Size = 0) {
   flowing = text.words().list().join(" ")
-  for row in wrapping.at_spaces(flowing, F64(width - indent), part => F64(part.size)) {
+  for row in wrapping.at_spaces(flowing, F64(width - indent), part => F64(part.char_count())) {
     @page.add("{" ".repeat(indent)}{row}\n")
   }
 }
@@ -42,7 +50,7 @@ pub fn Pen.heading(edit self, title: Str) {
 }
 
 // Joins names as in "Otto, Pip and Ida".
-pub fn listed(names: [Str]) -> Text {
+pub fn listed(names: [Text]) -> Text {
   require not names.is_empty()
 
   last = names.size - 1
@@ -66,4 +74,10 @@ test "paragraphs are filled and kept apart" {
   pen.gap()
   pen.paragraph("word ".repeat(16))
   expect pen.page == "one two\n\n{"word ".repeat(14)}word\nword\n"
+}
+
+test "lines are filled by characters, and not by bytes" {
+  var pen = Pen.new(0)
+  pen.paragraph("Zoë ".repeat(20))
+  expect pen.page == "{"Zoë ".repeat(18)}Zoë\nZoë\n"
 }

@@ -2,6 +2,7 @@
 import ./aunt { Aunt }
 import ./cast { Guest }
 import ./evening { Evening }
+import ./family { Family }
 import ./finale { Outcome }
 import ./message { Addition }
 import ./pen { Pen }
@@ -28,18 +29,18 @@ fn score_of(guest: Guest, evening: Evening) -> Int {
 
 const worth_mentioning = 2
 
-fn credits(evening: Evening) -> Text? {
+fn credits(evening: Evening, family: Family) -> Text? {
   scores = Guest.all.map(guest => (guest, score_of(guest, evening)))
   (best, good) = try scores.max_by(score => score.1)
   (worst, harm) = try scores.min_by(score => score.1)
 
   var sentences = List<Text>()
   if good >= worth_mentioning {
-    sentences.push("Send some cake to {best.title}, who did the most good.")
+    sentences.push("Send some cake to {family.guest(best).title}, who did the most good.")
   }
 
   if harm <= -worth_mentioning {
-    sentences.push("{worst.first_name} did the most harm, and can wait for a card.")
+    sentences.push("{family.guest(worst).name} did the most harm, and can wait for a card.")
   }
 
   if sentences.is_empty() { none } else { sentences.join(" ") }
@@ -50,7 +51,7 @@ fn first_heard(aunt: Aunt, wanted: fn(Addition) -> Bool) -> Addition? {
   aunt.heard.flat_map(message => message.additions).first_where(wanted)
 }
 
-fn false_belief(evening: Evening) -> Text? {
+fn false_belief(evening: Evening, family: Family) -> Text? {
   is_feud = evening.finale.answer.outcome == :feud
   for aunt in [evening.second, evening.first] {
     believer = aunt.sister.first_name
@@ -58,14 +59,14 @@ fn false_belief(evening: Evening) -> Text? {
     if is_feud and first_heard(aunt, addition => addition is :rumor(_)) is some(rumor) {
       return """
         {believer} is still brooding over "{rumor.words()}". {sister} never said it. That was
-        Dolores, and it is high time that somebody said so.
+        {family.guest(:dolores).name}, and it is high time that somebody said so.
         """
     }
 
     if not is_feud and first_heard(aunt, addition => addition is :endearment(_)) is some(line) {
       return """
         {believer} has written "{line.words()}" on the back of her place card. {sister} never said
-        it. That was Felix, and you are to take it to your grave.
+        it. That was {family.guest(:felix).name}, and you are to take it to your grave.
         """
     }
   }
@@ -131,7 +132,8 @@ fn prospects(evening: Evening) -> Text {
 
 pub fn add_postscripts(edit pen: Pen, evening: Evening) {
   var mark = "P.S."
-  for note in [credits(evening), false_belief(evening), prospects(evening)] {
+  notes = [credits(evening, pen.family), false_belief(evening, pen.family), prospects(evening)]
+  for note in notes {
     text = note else continue
     pen.paragraph("{mark} {text}")
     mark.insert(0, "P.")

@@ -1,4 +1,5 @@
 import ./cast { Person, Sister }
+import ./family { usual }
 import ./message { Remark }
 import ./reading { guests_named, sisters_named }
 import ./relay { Scene }
@@ -25,8 +26,8 @@ test "nobody is thanked or blamed who wasn't there" (seed: Int, count: GuestCoun
 
 test "a gossip on her own is blamed, and her rumor is traced to her" {
   evening = Evening.play(Seating.of([:guest(:dolores)]), 1)
-  expect credits(evening) == "Dolores did the most harm, and can wait for a card."
-  expect false_belief(evening) is some(belief) and belief.contains("Dolores")
+  expect credits(evening, usual) == "Dolores did the most harm, and can wait for a card."
+  expect false_belief(evening, usual) is some(belief) and belief.contains("Dolores")
 }
 
 // How much warmer the two aunts ended for having this guest on the routes.
@@ -56,7 +57,7 @@ test "the thanks go to whoever did most good, and the blame to whoever did most 
   evening = Evening.play(any_seating(seed, count), seed)
   scores = Guest.all.map(guest => good_done(guest, evening)).sorted()
   (lowest, highest) = (scores[0], scores[scores.size - 1])
-  note = credits(evening) else ""
+  note = credits(evening, usual) else ""
   expect note.starts_with("Send some cake") == (highest >= 2)
   expect note.ends_with("can wait for a card.") == (lowest <= -2)
 
@@ -87,7 +88,7 @@ test "an aunt is only left believing what reached her, and its inventor is named
     }
   }
 
-  note = false_belief(evening)
+  note = false_belief(evening, usual)
   expect (note is none) == believed.is_empty()
   if note is some(text) {
     [believer, sister] = sisters_named(text) else panic("both are named")
@@ -114,7 +115,7 @@ test "the bride's plan is excused just when an aunt is unbending" (seed: Int) {
 test "Felix isn't thanked for poetry that nobody believed" {
   evening = Evening.play(Seating.risk(3), 3)
   expect evening.deliveries().count(sent => sent.reaction.doubts) == 2
-  expect not guests_named(credits(evening) else "").has(:felix)
+  expect not guests_named(credits(evening, usual) else "").has(:felix)
 }
 
 test "the bride isn't told to reorder a table that has one guest" {
