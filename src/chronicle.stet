@@ -10,16 +10,17 @@ import ./menu { Course }
 import ./pen { Pen, listed }
 import ./postscript { add_postscripts }
 import ./seating { Seating, Side }
+import ./stories { story }
 
 pub fn letter(evening: Evening, family: Family = usual) -> Text uses nothing {
   var pen = Pen.new(evening.seed, family)
-  pen.paragraph("Dearest Nell,")
+  pen.paragraph("Dearest {family.bride},")
   greet(edit pen, evening)
   introduce(edit pen, evening.seating)
   for exchange in evening.exchanges { tell_course(edit pen, exchange, evening) }
   tell_finale(edit pen, evening)
   pen.paragraph("Your loving godmother,")
-  pen.lines("Hester")
+  pen.lines(family.godmother)
   add_postscripts(edit pen, evening)
   pen.page
 }
@@ -31,25 +32,27 @@ fn greet(edit pen: Pen, evening: Evening) {
     "You spent the whole of your own wedding dinner stuck in the lift with your husband",
   ])
 
+  (augusta, vivienne) = (pen.family.aunt(:augusta), pen.family.aunt(:vivienne))
   pen.paragraph("""
     {absence}, and so you missed Table Nine. I was at Table Ten, behind a fern, and missed nothing.
-    As you know, your Aunt Augusta and your Aunt Vivienne have not exchanged a word in eleven
+    As you know, your Aunt {augusta} and your Aunt {vivienne} have not exchanged a word in eleven
     years. This has never stopped either of them from having a great deal to say to the other.
     """)
-  pen.paragraph("{entrance(evening.first)} {entrance(evening.second)}")
+  pen.paragraph("{entrance(evening.first, pen.family)} {entrance(evening.second, pen.family)}")
 }
 
-fn entrance(aunt: Aunt) -> Str {
+fn entrance(aunt: Aunt, family: Family) -> Text {
+  name = family.aunt(aunt.sister)
   match (aunt.sister, aunt.temper) {
     (:augusta, :mellow) =>
-      "Augusta had wept in church, and was not yet fully dry, though she blamed the lilies."
-    (:augusta, :prickly) => "Augusta arrived in navy, like the headmistress she was, having found two misprints in the order of service."
-    (:augusta, :granite) => "Augusta had come in her funeral shoes, and I knew that whatever else she did tonight, she wouldn't bend."
-    (:vivienne, :mellow) => "Vivienne had caught a little of the confetti and two glasses of champagne, and was disposed to love somebody."
+      "{name} had wept in church, and was not yet fully dry, though she blamed the lilies."
+    (:augusta, :prickly) => "{name} arrived in navy, like the headmistress she was, having found two misprints in the order of service."
+    (:augusta, :granite) => "{name} had come in her funeral shoes, and I knew that whatever else she did tonight, she wouldn't bend."
+    (:vivienne, :mellow) => "{name} had caught a little of the confetti and two glasses of champagne, and was disposed to love somebody."
     (:vivienne, :prickly) =>
-      "Vivienne made her entrance late, in feathers, and nobody had looked round."
+      "{name} made her entrance late, in feathers, and nobody had looked round."
     (:vivienne, :granite) =>
-      "Vivienne had come as Lady Macbeth, and once she is in a part she stays in it till morning."
+      "{name} had come as Lady Macbeth, and once she is in a part she stays in it till morning."
   }
 }
 
@@ -77,7 +80,8 @@ fn introduce_side(edit pen: Pen, seating: Seating, side: Side, from: Sister) {
       """)
   }
 
-  pen.paragraph("On {side.place()}, going from {from.first_name} to {from.other().first_name}, sat")
+  (start, end) = (pen.family.aunt(from), pen.family.aunt(from.other()))
+  pen.paragraph("On {side.place()}, going from {start} to {end}, sat")
   pen.gap()
   for at, guest in guests {
     stop = if at == guests.size - 1 { "." } else { ";" }
@@ -89,8 +93,9 @@ fn introduce_side(edit pen: Pen, seating: Seating, side: Side, from: Sister) {
 fn tell_course(edit pen: Pen, exchange: Exchange, evening: Evening) {
   pen.heading("The {exchange.course.name}")
   setting = pen.vary(exchange.course.dishes())
-  pen.paragraph("{setting} {address(edit pen, exchange.remark, exchange.remark.sender.first_name)}")
-  pen.paragraph("({exchange.remark.journey.scene.remark.topic.grievance().story})")
+  speaker = pen.family.aunt(exchange.remark.sender)
+  pen.paragraph("{setting} {address(edit pen, exchange.remark, speaker)}")
+  pen.paragraph("({story(exchange.remark.journey.scene.remark.topic, pen.family)})")
   tell_journey(edit pen, exchange.remark, evening)
   pen.paragraph(
     "{tell_arrival(edit pen, exchange.remark)} {address(edit pen, exchange.reply, "She")}"

@@ -196,17 +196,17 @@ test "the letter goes round the table, and then through the courses in order" (
   (window, band) = preamble.cut_text("On the band side")
   expect guests_named(window) == evening.seating.window
   expect guests_named(band else "") == evening.seating.band.reversed()
-  expect blocks.has("{entrance(evening.first)} {entrance(evening.second)}")
+  expect blocks.has("{entrance(evening.first, usual)} {entrance(evening.second, usual)}")
 
   for exchange in evening.exchanges {
-    story = exchange.remark.journey.scene.remark.topic.grievance().story
-    expect [chapter_on(exchange.course, page).story] == paragraphs("({story})")
+    told = story(exchange.remark.journey.scene.remark.topic, usual)
+    expect [chapter_on(exchange.course, page).story] == paragraphs("({told})")
   }
 }
 
 test "an aunt's entrance gives away an unbending mood, and no other" (seed: Int) {
   aunt = Evening.play(Seating.risk(seed), seed).first
-  told = entrance(aunt)
+  told = entrance(aunt, usual)
   expect sisters_named(told) == [aunt.sister]
   expect (told.contains("wouldn't bend") or told.contains("Lady Macbeth"))
     == (aunt.temper == :granite)

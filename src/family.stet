@@ -18,11 +18,11 @@ pub type Family {
 
 pub const usual = Family {}
 
-pub fn Family.aunt(self, sister: Sister) -> Str {
+pub fn Family.aunt(self, sister: Sister) -> Text {
   if @aunts.get(sister) is some(cast) { cast.name } else { sister.first_name }
 }
 
-pub fn Family.pet_name(self, sister: Sister) -> Str {
+pub fn Family.pet_name(self, sister: Sister) -> Text {
   if @aunts.get(sister) is some(cast) { cast.pet_name } else { sister.pet_name }
 }
 

@@ -29,7 +29,6 @@ pub data Line { words: Words, worst: Str, milder: Str = "", ending: Ending? = no
 
 // `is_raw` is true if the holder can't mention it without being close to tears.
 pub data Grievance {
-  story: Str,
   is_raw: Bool,
   jab: Line,
   overture: Line,

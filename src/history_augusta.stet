@@ -3,11 +3,6 @@ part of history
 
 fn jasmine() -> Grievance {
   Grievance {
-    story: """
-      Vivienne carried the jasmine out of your grandmother's porch on the day of the funeral, while
-      Augusta was seeing to the sandwiches. It stands in her front window, which Augusta has no
-      reason to walk past, and does.
-      """,
     is_raw: true,
     jab: Line {
       words: words("she still overwaters %", "you still overwater %"),
@@ -61,11 +56,6 @@ fn jasmine() -> Grievance {
 
 fn morris() -> Grievance {
   Grievance {
-    story: """
-      Your grandfather's Morris went off the end of the slipway on Regatta Day, with Vivienne at the
-      wheel. Augusta, who was nineteen, told him she had been driving it herself, and has been
-      waiting to be thanked ever since.
-      """,
     is_raw: false,
     jab: Line {
       words: words(
@@ -125,10 +115,6 @@ fn morris() -> Grievance {
 
 fn postcard() -> Grievance {
   Grievance {
-    story: """
-      All through your grandmother's last winter Augusta did the nights, and Vivienne was on tour.
-      She sent one postcard. It had a tram on it, and said that the weather was mixed.
-      """,
     is_raw: true,
     jab: Line {
       words: words(
@@ -197,10 +183,6 @@ fn postcard() -> Grievance {
 
 fn trifle() -> Grievance {
   Grievance {
-    story: """
-      The trifle was your great-grandmother's, and was never written down until Vivienne gave it to
-      a magazine, as "Vivienne's Naughty Noel". She had changed the sherry. It won a prize.
-      """,
     is_raw: false,
     jab: Line {
       words: words("she is famous for stealing %", "you are famous for stealing %"),

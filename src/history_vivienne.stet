@@ -3,11 +3,6 @@ part of history
 
 fn piano() -> Grievance {
   Grievance {
-    story: """
-      They learned duets on that piano, Augusta at the bottom, counting, and Vivienne at the top,
-      not. When the house was cleared Augusta sold it, and Vivienne found out by hearing it through
-      the wall of a public house.
-      """,
     is_raw: true,
     jab: Line {
       words: words(
@@ -72,10 +67,6 @@ fn piano() -> Grievance {
 
 fn sailor() -> Grievance {
   Grievance {
-    story: """
-      His name was Anders. He came to the house one Sunday with a ring, Augusta answered the door,
-      and he sailed on the Monday. What passed on the step has never been established.
-      """,
     is_raw: true,
     jab: Line {
       words: words(
@@ -142,11 +133,6 @@ fn sailor() -> Grievance {
 
 fn matinee() -> Grievance {
   Grievance {
-    story: """
-      Vivienne understudied for six years and went on once, at a Wednesday matinee in Harrogate. She
-      had sent Augusta a ticket for the front row. After the interval it was the only empty seat in
-      the house.
-      """,
     is_raw: false,
     jab: Line {
       words: words(
@@ -214,11 +200,6 @@ fn matinee() -> Grievance {
 
 fn locket() -> Grievance {
   Grievance {
-    story: """
-      The locket was promised to Vivienne and left to Augusta, by an old lady who enjoyed that sort
-      of thing. Augusta wears it on all occasions when Vivienne is likely to be present. Nobody has
-      ever seen it open.
-      """,
     is_raw: false,
     jab: Line {
       words: words(

@@ -1,15 +1,19 @@
 // The chronicler's account of the finale, and what each grievance was really about.
 import ./evening { Evening }
+import ./family { Family }
 import ./finale { Answer, Opening }
 import ./history { Topic }
 import ./menu { Course }
 import ./pen { Pen }
+import ./stories { story }
 
 // The holder of the grievance says the charge or the confession. Her sister answers the one with
 // the comeback, and the other with the truth.
-data LastWords { charge: Str, comeback: Str, confession: Str, truth: Str, sequel: Str }
+data LastWords { charge: Text, comeback: Text, confession: Text, truth: Text, sequel: Text }
 
-fn last_words(topic: Topic) -> LastWords {
+fn last_words(topic: Topic, family: Family) -> LastWords {
+  (augusta, vivienne) = (family.aunt(:augusta), family.aunt(:vivienne))
+  (gussie, viv) = (family.pet_name(:augusta), family.pet_name(:vivienne))
   match topic {
     :jasmine => LastWords {
       charge: "You still overwater Mother's jasmine",
@@ -23,7 +27,7 @@ fn last_words(topic: Topic) -> LastWords {
       comeback: "And you have been dining out on it for fifty years. I wish I had sunk it deeper.",
       confession: "I never minded about the car. You were under the water for fourteen seconds, and I have been cross ever since.",
       truth: "You came in after me in your good coat. I never said thank you because it seemed too small.",
-      sequel: "Vivienne is driving her home. Augusta has asked only that they avoid the harbour.",
+      sequel: "{vivienne} is driving her home. {augusta} has asked only that they avoid the harbour.",
     }
     :postcard => LastWords {
       charge: "You sent one postcard",
@@ -34,23 +38,23 @@ fn last_words(topic: Topic) -> LastWords {
     }
     :trifle => LastWords {
       charge: "You stole the Christmas trifle",
-      comeback: "I rescued it, Augusta. It was like eating a wet hassock.",
-      confession: "I still make it every year, Viv. It serves twelve. I am eating it until February.",
+      comeback: "I rescued it, {augusta}. It was like eating a wet hassock.",
+      confession: "I still make it every year, {viv}. It serves twelve. I am eating it until February.",
       truth: "So do I. I only put it in the magazine so that you'd write in and correct it.",
       sequel: "You are to expect them both at Christmas, with one trifle.",
     }
     :piano => LastWords {
       charge: "You sold our piano",
       comeback: "And I would sell it again, with you inside it.",
-      confession: "I can't play my half by itself, Gussie. It's all twiddles and rests. I just sit there, counting you.",
+      confession: "I can't play my half by itself, {gussie}. It's all twiddles and rests. I just sit there, counting you.",
       truth: "It paid for Mother's night nurse. And I couldn't dust it any more, with nobody at the top end.",
-      sequel: "When the band stopped they took over its piano. Augusta counted, and Vivienne didn't.",
+      sequel: "When the band stopped they took over its piano. {augusta} counted, and {vivienne} didn't.",
     }
     :sailor => LastWords {
       charge: "You sent Anders away",
       comeback: "He didn't take much sending.",
       confession: "I can't even remember his face. I've only kept him up because it was something to be not speaking to you about.",
-      truth: "He was married, Viv. I thought you had better hate me than feel a fool. I didn't know that you'd be so thorough.",
+      truth: "He was married, {viv}. I thought you had better hate me than feel a fool. I didn't know that you'd be so thorough.",
       sequel: "They were last seen drinking to his wife, poor woman.",
     }
     :matinee => LastWords {
@@ -58,11 +62,11 @@ fn last_words(topic: Topic) -> LastWords {
       comeback: "So did the man next to me, and he was the author.",
       confession: "I only ever went on the stage so that you would have to sit still and look at me. Was I so very bad?",
       truth: "You were so good that I knew you'd never come home. I heard the second act from the cloakroom.",
-      sequel: "Vivienne gave her the whole second act in the car park. Augusta stayed to the end.",
+      sequel: "{vivienne} gave her the whole second act in the car park. {augusta} stayed to the end.",
     }
     :locket => LastWords {
       charge: "That is my locket",
-      comeback: "I shall be buried in it, Vivienne, and you may come and look.",
+      comeback: "I shall be buried in it, {vivienne}, and you may come and look.",
       confession: "It's a hideous locket. I only wanted to have been somebody's favourite.",
       truth: "Then you had better open it, you goose. Whose picture did you think I'd been wearing?",
       sequel: "They are to have it on alternate weeks, and hand it over in person.",
@@ -72,9 +76,9 @@ fn last_words(topic: Topic) -> LastWords {
 
 pub fn tell_finale(edit pen: Pen, evening: Evening) {
   finale = evening.finale
-  words = last_words(finale.topic)
-  first = evening.first.sister.first_name
-  second = evening.second.sister.first_name
+  words = last_words(finale.topic, pen.family)
+  first = pen.family.aunt(evening.first.sister)
+  second = pen.family.aunt(evening.second.sister)
 
   if 0 < evening.exchanges.size < Course.all.size {
     pen.paragraph(
@@ -101,7 +105,7 @@ pub fn tell_finale(edit pen: Pen, evening: Evening) {
   )
 
   pen.paragraph(opening(finale.opening, first, words))
-  if evening.exchanges.is_empty() { pen.paragraph("({finale.topic.grievance().story})") }
+  if evening.exchanges.is_empty() { pen.paragraph("({story(finale.topic, pen.family)})") }
   paragraphs = answer(edit pen, finale.answer, first, second, finale.topic)
   for paragraph in paragraphs { pen.paragraph(paragraph) }
 }
@@ -131,7 +135,7 @@ fn translating(second: Str, topic: Topic) -> List<Text> {
 }
 
 fn answer(edit pen: Pen, kind: Answer, first: Str, second: Str, topic: Topic) -> List<Text> {
-  words = last_words(topic)
+  words = last_words(topic, pen.family)
   truth = "\"{words.truth}\""
   match kind {
     :truth => [
@@ -154,7 +158,7 @@ fn answer(edit pen: Pen, kind: Answer, first: Str, second: Str, topic: Topic) ->
         has always liked and she never has, and put it on a saucer, and gave it a very small
         push.
         """,
-      "\"I can reach,\" said {first}. It isn't peace, Nell, but it has been eaten.",
+      "\"I can reach,\" said {first}. It isn't peace, {pen.family.bride}, but it has been eaten.",
     ]
     :small_talk => [
       "{second} had the answer to that. I saw her get it out and look at it, and put it back.",

@@ -1,3 +1,4 @@
+import ./family { usual }
 import ./reading { paragraphs }
 import ./seating { Seating }
 import ./tables { GuestCount, any_seating }
@@ -8,7 +9,7 @@ test "the sister's own truth is told just when they make peace" (seed: Int) {
   tell_finale(edit pen, evening)
 
   told = pen.page.replace("\n", " ")
-  words = last_words(evening.finale.topic)
+  words = last_words(evening.finale.topic, usual)
   expect told.contains(words.truth) == (evening.finale.answer.outcome == :peace)
   expect told.contains(words.charge) == (evening.finale.opening != :confession)
   expect not told.contains("Tell her")
@@ -26,7 +27,7 @@ test "each ending is told as it happened, with each sister in her own part" {
     evening = Evening.play(Seating.risk(seed), seed)
     told = told_finale(evening)
     (first, second) = (evening.first.sister.first_name, evening.second.sister.first_name)
-    words = last_words(evening.finale.topic)
+    words = last_words(evening.finale.topic, usual)
     expect told.contains("\"Kindly tell my sister,\" {first} began")
     expect told.contains(match evening.finale.opening {
       :confession => "{first} said it herself, and it came out rusty. \"{words.confession}\""
@@ -125,13 +126,13 @@ table story_sign(topic: Topic) -> Str {
 
 test "each grievance has its own last words, each in its own place" {
   topic = each(Topic.all)
-  (words, signs) = (last_words(topic), signs_of(topic))
+  (words, signs) = (last_words(topic, usual), signs_of(topic))
   expect words.charge.contains(signs.charge)
   expect words.comeback.contains(signs.comeback)
   expect words.confession.contains(signs.confession)
   expect words.truth.contains(signs.truth)
   expect words.sequel.contains(signs.sequel)
-  expect topic.grievance().story.words().list().join(" ").contains(story_sign(topic))
+  expect story(topic, usual).words().list().join(" ").contains(story_sign(topic))
 }
 
 test "the finale has the parts that its ending calls for, and none from another grievance" {

@@ -28,87 +28,88 @@ pub fn manner(edit pen: Pen, look: Look) -> Text {
 
 // This is given only what reached her, like the aunt herself.
 pub fn reception(edit pen: Pen, listener: Sister, heard: Message, reaction: Reaction) -> Text {
+  name = pen.family.aunt(listener)
   var sentences = match listener {
-    :augusta => augusta_feels(edit pen, reaction.feeling, heard.subject())
-    :vivienne => vivienne_feels(edit pen, reaction.feeling, heard.subject())
+    :augusta => augusta_feels(edit pen, name, reaction.feeling, heard.subject())
+    :vivienne => vivienne_feels(edit pen, name, reaction.feeling, heard.subject())
   }
 
   if afterthought(edit pen, heard, reaction) is some(more) { sentences.add(" {more}") }
   sentences
 }
 
-fn augusta_feels(edit pen: Pen, feeling: Feeling, subject: Str) -> Text {
+fn augusta_feels(edit pen: Pen, name: Str, feeling: Feeling, subject: Str) -> Text {
   match feeling {
     :wounded => pen.vary([
-      "Augusta sat quite still, the way she did when the telegram came about Father.",
-      "Augusta lined up her knife and fork until they were perfectly parallel.",
-      "It went in deep. Augusta looked, for a moment, every day of her age.",
+      "{name} sat quite still, the way she did when the telegram came about Father.",
+      "{name} lined up her knife and fork until they were perfectly parallel.",
+      "It went in deep. {name} looked, for a moment, every day of her age.",
     ])
     :stung => pen.vary([
-      "The clasp of Augusta's handbag was heard to shut.",
-      "Augusta gave the cruet a look that used to silence six hundred girls.",
-      "Augusta breathed in through her nose for some time.",
-      "Augusta's back, already straight, got straighter.",
+      "The clasp of {name}'s handbag was heard to shut.",
+      "{name} gave the cruet a look that used to silence six hundred girls.",
+      "{name} breathed in through her nose for some time.",
+      "{name}'s back, already straight, got straighter.",
     ])
     :unmoved => pen.vary([
-      "Augusta examined this on both sides, like a doubtful sick note.",
-      "Augusta said \"Hm,\" which could have gone either way.",
-      "Augusta gave it five out of ten.",
+      "{name} examined this on both sides, like a doubtful sick note.",
+      "{name} said \"Hm,\" which could have gone either way.",
+      "{name} gave it five out of ten.",
     ])
     :touched => pen.vary([
-      "Augusta took off her spectacles and cleaned them, though they were clean.",
-      "Augusta had a reply ready, and found that it no longer fitted.",
-      "Augusta moved the flowers an inch to the left, which improved her view.",
+      "{name} took off her spectacles and cleaned them, though they were clean.",
+      "{name} had a reply ready, and found that it no longer fitted.",
+      "{name} moved the flowers an inch to the left, which improved her view.",
     ])
     :melted => pen.vary([
-      "Augusta said \"Oh,\" in a voice I haven't heard since we were at school.",
-      "Augusta's handbag slid off her knee, and she let it lie.",
-      "Augusta remarked that there was a great deal of pepper in everything.",
+      "{name} said \"Oh,\" in a voice I haven't heard since we were at school.",
+      "{name}'s handbag slid off her knee, and she let it lie.",
+      "{name} remarked that there was a great deal of pepper in everything.",
     ])
     :baffled => pen.vary(
       [
-        "Augusta repeated \"%\" under her breath, as though parsing it.",
-        "Augusta had prepared for many things tonight, but not for %.",
-        "Augusta searched sixty years of memory for %, and got a surprise.",
+        "{name} repeated \"%\" under her breath, as though parsing it.",
+        "{name} had prepared for many things tonight, but not for %.",
+        "{name} searched sixty years of memory for %, and got a surprise.",
       ],
       subject,
     )
   }
 }
 
-fn vivienne_feels(edit pen: Pen, feeling: Feeling, subject: Str) -> Text {
+fn vivienne_feels(edit pen: Pen, name: Str, feeling: Feeling, subject: Str) -> Text {
   match feeling {
     :wounded => pen.vary([
-      "Vivienne did nothing dramatic at all, which is how I knew it had hurt.",
-      "Vivienne went white under her rouge, and left it standing there alone.",
-      "Vivienne laughed, and it came out in the wrong key.",
+      "{name} did nothing dramatic at all, which is how I knew it had hurt.",
+      "{name} went white under her rouge, and left it standing there alone.",
+      "{name} laughed, and it came out in the wrong key.",
     ])
     :stung => pen.vary([
-      "Vivienne's fan opened with a noise like a pheasant going up.",
-      "Vivienne showed the table her other profile.",
-      "Vivienne's earrings began to swing.",
-      "Vivienne emptied her glass, and then her neighbour's.",
+      "{name}'s fan opened with a noise like a pheasant going up.",
+      "{name} showed the table her other profile.",
+      "{name}'s earrings began to swing.",
+      "{name} emptied her glass, and then her neighbour's.",
     ])
     :unmoved => pen.vary([
-      "Vivienne waited to see if there was any more to the speech.",
-      "Vivienne raised one eyebrow, and kept the other in reserve.",
-      "Vivienne tapped her fan on her chin and looked for the catch.",
+      "{name} waited to see if there was any more to the speech.",
+      "{name} raised one eyebrow, and kept the other in reserve.",
+      "{name} tapped her fan on her chin and looked for the catch.",
     ])
     :touched => pen.vary([
-      "Vivienne's fan slowed down, and stopped.",
-      "Vivienne, who had been all ready to be outraged, missed her cue.",
-      "Vivienne asked to hear it again, claiming the band was loud.",
+      "{name}'s fan slowed down, and stopped.",
+      "{name}, who had been all ready to be outraged, missed her cue.",
+      "{name} asked to hear it again, claiming the band was loud.",
     ])
     :melted => pen.vary([
-      "Vivienne's mascara gave way on the left side.",
-      "Vivienne put a hand to her heart, and for once didn't check who was watching.",
-      "Vivienne looked suddenly about seven years old.",
+      "{name}'s mascara gave way on the left side.",
+      "{name} put a hand to her heart, and for once didn't check who was watching.",
+      "{name} looked suddenly about seven years old.",
     ])
     :baffled => pen.vary(
       [
-        "Vivienne mouthed \"%?\" at a waiter, who couldn't help.",
-        "Vivienne has dried on stage only twice, but % did it.",
-        "Vivienne looked into her glass, and then at the bottle, and then thought about %.",
+        "{name} mouthed \"%?\" at a waiter, who couldn't help.",
+        "{name} has dried on stage only twice, but % did it.",
+        "{name} looked into her glass, and then at the bottle, and then thought about %.",
       ],
       subject,
     )

@@ -54,8 +54,8 @@ fn first_heard(aunt: Aunt, wanted: fn(Addition) -> Bool) -> Addition? {
 fn false_belief(evening: Evening, family: Family) -> Text? {
   is_feud = evening.finale.answer.outcome == :feud
   for aunt in [evening.second, evening.first] {
-    believer = aunt.sister.first_name
-    sister = aunt.sister.other().first_name
+    believer = family.aunt(aunt.sister)
+    sister = family.aunt(aunt.sister.other())
     if is_feud and first_heard(aunt, addition => addition is :rumor(_)) is some(rumor) {
       return """
         {believer} is still brooding over "{rumor.words()}". {sister} never said it. That was
@@ -95,7 +95,7 @@ const swap_might_do =
 const no_swap_would =
   "I have tried it on the back of my menu, and no two people changing places would have done it."
 
-fn prospects(evening: Evening) -> Text {
+fn prospects(evening: Evening, family: Family) -> Text {
   // Nell is never sent after a swap that isn't there, or put off one that is.
   spec chair_count = evening.seating.guest_count() + 2
   claim if result == swap_might_do {
@@ -112,7 +112,7 @@ fn prospects(evening: Evening) -> Text {
 
   for aunt in [evening.second, evening.first] {
     if aunt.temper == :granite {
-      return "Don't blame your seating plan. Nothing would have got all the way through to {aunt.sister.first_name} tonight."
+      return "Don't blame your seating plan. Nothing would have got all the way through to {family.aunt(aunt.sister)} tonight."
     }
   }
 
@@ -132,8 +132,12 @@ fn prospects(evening: Evening) -> Text {
 
 pub fn add_postscripts(edit pen: Pen, evening: Evening) {
   var mark = "P.S."
-  notes = [credits(evening, pen.family), false_belief(evening, pen.family), prospects(evening)]
-  for note in notes {
+  family = pen.family
+  for note in [
+    credits(evening, family),
+    false_belief(evening, family),
+    prospects(evening, family),
+  ] {
     text = note else continue
     pen.paragraph("{mark} {text}")
     mark.insert(0, "P.")

@@ -100,7 +100,7 @@ test "an aunt is only left believing what reached her, and its inventor is named
 
 test "the bride's plan is excused just when an aunt is unbending" (seed: Int) {
   evening = Evening.play(Seating.risk(seed), seed)
-  advice = prospects(evening)
+  advice = prospects(evening, usual)
   if [evening.second, evening.first].first_where(aunt => aunt.temper == :granite) is some(aunt) {
     expect advice.starts_with("Don't blame") and sisters_named(advice) == [aunt.sister]
   } else {
@@ -119,13 +119,14 @@ test "Felix isn't thanked for poetry that nobody believed" {
 }
 
 test "the bride isn't told to reorder a table that has one guest" {
-  expect prospects(Evening.play(Seating.of([:guest(:otto)]), 3)).starts_with("One messenger")
-  expect prospects(Evening.play(Seating.of([:guest(:dolores)]), 1)).starts_with("One messenger")
+  expect prospects(Evening.play(Seating.of([:guest(:otto)]), 3), usual).starts_with("One messenger")
+  expect prospects(Evening.play(Seating.of([:guest(:dolores)]), 1), usual)
+    .starts_with("One messenger")
 }
 
 test "the bride is only told to move people where that would change what's heard" (seed: Int) {
   evening = Evening.play(any_seating(seed, each(0..=10)), seed)
-  advice = prospects(evening)
+  advice = prospects(evening, usual)
   if advice.contains("changed places") or advice.contains("different order") {
     people = evening.seating.clockwise()
     expect people.any(one => people.any(other => {
@@ -141,8 +142,8 @@ const no_hint =
   "I have tried it on the back of my menu, and no two people changing places would have done it."
 
 test "the bride isn't sent looking for a swap that doesn't exist" {
-  expect prospects(Evening.play(Seating.parse(["otto", "lucian"]), 0)) == no_hint
-  expect prospects(Evening.play(Seating.parse(["ida", "ambrose", "prudence", "juno"]), 1))
+  expect prospects(Evening.play(Seating.parse(["otto", "lucian"]), 0), usual) == no_hint
+  expect prospects(Evening.play(Seating.parse(["ida", "ambrose", "prudence", "juno"]), 1), usual)
     == no_hint
 }
 
@@ -156,7 +157,7 @@ fn advice_after_truce(seating: Seating, seed: Int) -> Str {
 // two guests or more, and no unbending aunt.
 fn checked_advice(seating: Seating, seed: Int) -> Text {
   evening = Evening.play(seating, seed)
-  advice = prospects(evening)
+  advice = prospects(evening, usual)
   can_bend = evening.first.temper != :granite and evening.second.temper != :granite
   if evening.finale.answer.outcome == :truce and seating.guest_count() >= 2 and can_bend {
     expect advice == advice_after_truce(seating, seed)

@@ -1,9 +1,11 @@
 // Checks that a family changes nothing in the letter but what people are called.
 import random
-import ./cast { Guest, Person }
+import ./cast { Guest }
 import ./chronicle { letter }
 import ./evening { Evening }
 import ./family { Family }
+import ./finale { Answer }
+import ./history { Topic }
 import ./reading { paragraphs }
 import ./seating { Seating }
 import ./tables { GuestCount, any_seating }
@@ -25,6 +27,7 @@ fn reworded(text: Str, changes: Map<Text, Text>) -> Text {
 // The usual names are dealt out again among some new ones, so a name that's changed twice shows.
 fn new_names(seed: Int) -> Map<Text, Text> {
   old_names = Guest.all.map(guest => Text(guest.first_name))
+    + ["Augusta", "Gussie", "Vivienne", "Viv", "Nell", "Hester"]
   var rng = random.new(seed)
   dealt = rng.sample(old_names + ["Zoë", "O'Neil", "Okafor-Williams", "美咲"], old_names.size)
   Map.of_pairs(List.filled_by(old_names.size, at => (old_names[at], dealt[at])))
@@ -32,7 +35,7 @@ fn new_names(seed: Int) -> Map<Text, Text> {
 
 // Everyone keeps the part's own title. The guests in `turned` get the other pronoun.
 fn family_of(names: Map<Text, Text>, turned: [Guest] = []) -> Family {
-  var file = ""
+  var file = "nell: Nell\nhester: Hester\naugusta: Augusta, Gussie\nvivienne: Vivienne, Viv\n"
   for guest in Guest.all {
     is_he = (guest is :ida | :dolores | :prudence | :juno) == turned.has(guest)
     file.add("{guest.name}: {guest.title}, {if is_he { "he" } else { "she" }}\n")
@@ -41,12 +44,27 @@ fn family_of(names: Map<Text, Text>, turned: [Guest] = []) -> Family {
   Family.parse(reworded(file, names)) catch e { panic("{e.message()}") }
 }
 
-test "with new names, it's the same letter word for word" (seed: Int, count: GuestCount) {
+fn check_renamed(seed: Int, count: GuestCount) -> Evening {
   evening = Evening.play(any_seating(seed, count), seed)
   names = new_names(seed)
   page = letter(evening, family_of(names))
   expect paragraphs(page) == paragraphs(reworded(letter(evening), names))
   expect page.lines().all(line => line.char_count() <= 76)
+  evening
+}
+
+test "with new names, it's the same letter word for word" (seed: Int, count: GuestCount) {
+  _ = check_renamed(seed, count)
+}
+
+// Some names come only in the last words about one grievance, so chance could miss them.
+test "that holds for every ending, and for a peace and a feud over every grievance" {
+  finales = List.filled_by(600, seed => check_renamed(seed, seed % 11).finale)
+  expect Answer.all.all(answer => finales.any(finale => finale.answer == answer))
+  for topic in Topic.all {
+    answers = finales.filter(finale => finale.topic == topic).map(finale => finale.answer)
+    expect answers.has(:retort) and answers.any(answer => answer.outcome == :peace)
+  }
 }
 
 // Every pronoun that means a guest, as it's usually put and as it is for the other sex.
