@@ -34,7 +34,7 @@ pub fn Guest.description(self, pronouns: Pronouns) -> Text { @habit.replace("%",
 
 pub type Person = aunt(Sister) | guest(Guest)
 
-// The name that stands for this person on the command line.
+// The name that stands for this part in a family file.
 pub fn Person.name(self) -> Str {
   match self {
     :aunt(sister) => sister.name
@@ -46,21 +46,6 @@ pub fn Person.from_name(name: Str) -> Person? {
   lower = name.lower_ascii()
   if Sister.from_name(lower) is some(sister) { return :aunt(sister) }
   :guest(try Guest.from_name(lower))
-}
-
-// Lists everyone who can be seated, a line each.
-pub fn guest_list() -> Text {
-  var list = ""
-  for sister in Sister.all {
-    list.add("{sister.name.pad_end(10)}Aunt {sister.first_name} ")
-    list.add("is not speaking to {sister.other().first_name}\n")
-  }
-
-  for guest in Guest.all {
-    list.add("{guest.name.pad_end(10)}{guest.title} {guest.description(guest.pronouns)}\n")
-  }
-
-  list
 }
 
 test "everyone is found by name" (person: Person) {

@@ -50,6 +50,31 @@ pub fn Family.invited(self) -> List<Person> {
   Sister.all.map(sister => Person.aunt(sister)) + guests.map(guest => Person.guest(guest))
 }
 
+// The name that stands for this person on the command line.
+pub fn Family.typed_name(self, person: Person) -> Text { unicode.lower(@name_of(person)) }
+
+pub fn Family.find(self, name: Str) -> Person? {
+  @invited().first_where(person => key(@name_of(person)) == key(name))
+}
+
+// Lists everyone who can be seated, a line each.
+pub fn Family.guest_list(self) -> Text {
+  people = @invited()
+  longest =
+    people.map(person => @typed_name(person).char_count()).max() else panic("the aunts are invited")
+  var list = ""
+  for person in people {
+    about = match person {
+      :aunt(sister) => "Aunt {@aunt(sister)} is not speaking to {@aunt(sister.other())}"
+      :guest(guest) => "{@guest(guest).title} {@guest(guest).description}"
+    }
+
+    list.add("{@typed_name(person).pad_end(longest + 2)}{about}\n")
+  }
+
+  list
+}
+
 pub table Problem | message: Str {
   not_utf8        | "this isn't UTF-8"
   no_colon        | "expected a part, a colon and a name, as in \"nell: Priya\""

@@ -98,3 +98,21 @@ test "a name is free if it's only Nell's, Hester's, a pet name or that of someon
 test "any file is read or refused" (start: Person, rest: List<u8>) {
   _ = Family.parse(concat(["{start.name()}:", rest])) catch e { expect e.message() != "" }
 }
+
+test "the guest list is in the usual order, in a column that fits its longest name" {
+  family = Family.parse("""
+    juno: Grandad Stan, he, says that he's seventy
+    ida: Émile, he
+    augusta: Jo
+    lucian: Dr. Oluwadamilola, she
+    nell: Priya
+    """)
+  expect family.guest_list().lines() == [
+    "jo             Aunt Jo is not speaking to Vivienne",
+    "vivienne       Aunt Vivienne is not speaking to Jo",
+    "oluwadamilola  Dr. Oluwadamilola was an ambassador, and drops the worst word",
+    "émile          Émile has left his hearing aid in the taxi",
+    "stan           Grandad Stan says that he's seventy",
+  ]
+  expect usual.guest_list().contains("\nida       Great-Aunt Ida has left her hearing aid in the")
+}

@@ -2,9 +2,9 @@
 import cli
 import io
 import system
-import ./cast
 import ./chronicle
 import ./evening { Evening }
+import ./family { usual }
 import ./picture { picture }
 import ./seating { Seating }
 
@@ -35,7 +35,7 @@ fn run(options: Options) {
   // Only the seed is left to chance, and only if none was given.
   claim if options.seed is not none { Random.below never called }
 
-  if options.guests { return io.write_stdout(cast.guest_list()) }
+  if options.guests { return io.write_stdout(usual.guest_list()) }
 
   seed = options.seed else Random.below(1_000_000)
   var plan = if options.names.is_empty() {
@@ -65,7 +65,7 @@ fn main() -> u8 {
   run(options) catch e {
     return match e {
       seating.SeatingError(problem) =>
-        io.report(2, "kindly: {system.unquoted_line(problem.message())}")
+        io.report(2, "kindly: {system.unquoted_line(problem.message(usual))}")
       SameFile(_) => io.report(2, "kindly: the letter and the picture can't go to the same file")
       io.Error(problem) => io.report(1, "kindly: {problem}")
     }

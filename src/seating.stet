@@ -1,6 +1,8 @@
 // Who sits where at the round table. The two aunts divide it into two sides.
 import random
 import ./cast { Guest, Person, Sister }
+import ./family { Family, usual }
+import ./shell
 
 // The window side is on Augusta's left, and the band's is on Vivienne's.
 pub type Side = window | band
@@ -13,16 +15,22 @@ pub type Seating { pub readonly window: List<Guest>, pub readonly band: List<Gue
 
 pub type SeatingError = unknown(Text) | seated_twice(Person) | one_aunt | not_seated(Person)
 
-pub fn SeatingError.message(self) -> Text {
+pub fn SeatingError.message(self, family: Family) -> Text {
   match self {
     :unknown(name) => "nobody called \"{name}\" was invited (--guests lists who was)"
-    :seated_twice(person) => "{person.name()} can't sit in two chairs"
-    :not_seated(person) => "{person.name()} isn't at this table, and has no seat to swap"
-    :one_aunt => "seat both augusta and vivienne, or neither to have them face each other"
+    :seated_twice(person) => "{family.typed_name(person)} can't sit in two chairs"
+    :not_seated(person) =>
+      "{family.typed_name(person)} isn't at this table, and has no seat to swap"
+    :one_aunt => {
+      aunts = Sister.all.map(sister => family.typed_name(:aunt(sister))).join(" and ")
+      "seat both {aunts}, or neither to have them face each other"
+    }
   }
 }
 
-fn person_named(name: Str) -> Person { Person.from_name(name) else fail SeatingError.unknown(name) }
+fn person_named(name: Str, family: Family) -> Person {
+  family.find(name) else fail SeatingError.unknown(name)
+}
 
 fn guests_among(people: [Person]) -> List<Guest> {
   claim every guest in result { people.has(:guest(guest)) }
@@ -56,17 +64,24 @@ pub fn Seating.of(people: [Person]) -> Seating {
   }
 }
 
-pub fn Seating.parse(names: [Text]) -> Seating { Seating.of(names.map(name => person_named(name))) }
+pub fn Seating.parse(names: [Text], family: Family = usual) -> Seating {
+  Seating.of(names.map(name => person_named(name, family)))
+}
 
-// No dinner is complete without these three. Five of the others join them.
+// Unless a family has its own guests, no dinner is complete without these three. Five of the
+// others join them.
 const regulars: List<Guest> = [:otto, :lucian, :pip]
 
-pub fn Seating.risk(seed: Int) -> Seating uses nothing {
+pub fn Seating.risk(seed: Int, family: Family = usual) -> Seating uses nothing {
   var rng = random.new(seed)
-  var guests = regulars + rng.sample(Guest.all.filter(guest => not regulars.has(guest)), 5)
+  var guests = family.cast_guests()
+  if guests.is_empty() {
+    guests = regulars + rng.sample(Guest.all.filter(guest => not regulars.has(guest)), 5)
+  }
+
   prove guests.all_distinct(guest => guest)
   rng.shuffle(edit guests)
-  split(guests, 4)
+  split(guests, guests.size.ceil_div(2))
 }
 
 // Everyone at the table, clockwise from Augusta.
@@ -78,9 +93,9 @@ pub fn Seating.clockwise(self) -> List<Person> {
   people
 }
 
-pub fn Seating.swapped(self, one_name: Str, other_name: Str) -> Seating {
+pub fn Seating.swapped(self, one_name: Str, other_name: Str, family: Family = usual) -> Seating {
   people = @clockwise()
-  @with_chairs_swapped(chair_of(one_name, people), chair_of(other_name, people))
+  @with_chairs_swapped(chair_of(one_name, people, family), chair_of(other_name, people, family))
 }
 
 // Chairs are counted clockwise from Augusta's.
@@ -90,13 +105,15 @@ pub fn Seating.with_chairs_swapped(self, one: Int, other: Int) -> Seating {
   Seating.of(people) catch _ { panic("the same people are still seated") }
 }
 
-fn chair_of(name: Str, people: [Person]) -> Int {
-  person = person_named(name)
+fn chair_of(name: Str, people: [Person], family: Family) -> Int {
+  person = person_named(name, family)
   people.find(person) else fail SeatingError.not_seated(person)
 }
 
 // The seating as it's written on the command line.
-pub fn Seating.names(self) -> Text { @clockwise().map(person => person.name()).join(" ") }
+pub fn Seating.names(self, family: Family = usual) -> Text {
+  @clockwise().map(person => shell.quote(family.typed_name(person))).join(" ")
+}
 
 pub fn Seating.side(self, side: Side) -> [Guest] {
   match side {

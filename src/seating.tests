@@ -58,3 +58,42 @@ test "a swap moves the two who are named, and nobody else" (seed: Int, count: Gu
     }
   }
 }
+
+const crossed = "pip: Otto, he\notto: Uncle Pip, he\nida: O'Neil, she\nvivienne: Zoë\nnell: Juno"
+
+test "a seating and a swap go by people's names, and not by their parts" {
+  family = Family.parse(crossed)
+  seating = Seating.parse(["augusta", "pip", "o'neil", "ZOË", "Otto"], family)
+  expect seating == seat("augusta otto ida vivienne pip")
+  expect seating.names(family) == `augusta pip 'o'\''neil' zoë otto`
+  expect seating.swapped("otto", "O'NEIL", family) == seat("augusta otto pip vivienne ida")
+
+  stranger = each("ida", "vivienne", "lucian", "juno", "zoe")
+  expect Seating.parse([stranger], family) fails :unknown(_)
+}
+
+test "complaints use the family's names" {
+  family = Family.parse(crossed)
+  expect SeatingError.seated_twice(:guest(:otto)).message(family) == "pip can't sit in two chairs"
+  expect SeatingError.not_seated(:guest(:ida)).message(family).starts_with("o'neil isn't at")
+  expect SeatingError.one_aunt.message(family).starts_with("seat both augusta and zoë, or")
+}
+
+test "a risked seating has all of a family's guests, with the aunts facing" (seed: Int) {
+  var rng = random.new(seed)
+  guests = rng.sample(Guest.all, each(1..=10))
+  lines = guests.map(guest => "{guest.name}: Mc{guest.first_name}, she")
+  seating = Seating.risk(seed, Family.parse(lines.join("\n")))
+  expect Set.of(seating.window + seating.band) == Set.of(guests)
+  expect seating.window.size - seating.band.size == guests.size % 2
+  expect Seating.risk(seed, Family.parse(lines.reversed().join("\n"))) == seating
+}
+
+test "the seed can put a family's guests in any order" {
+  family = Family.parse(crossed)
+  expect Set.of(List.filled_by(60, seed => Seating.risk(seed, family).names())).size == 6
+}
+
+test "a family with no guests of its own is risked as usual" (seed: Int) {
+  expect Seating.risk(seed, Family.parse("augusta: Jo\nnell: Ida")) == Seating.risk(seed)
+}
