@@ -4,69 +4,107 @@ import io
 import system
 import ./chronicle
 import ./evening { Evening }
-import ./family { usual }
+import ./family { Family, FamilyError, usual }
 import ./picture { picture }
 import ./seating { Seating }
+import ./shell
 
 // Writes to the bride about the dinner that she missed, at the table of her two feuding aunts.
 data Options {
   names: List<Text>,         // the seating order, clockwise; with none, the program risks one
   seed: Int?,                // the same seed and seating give the same evening
   swap: List<(Text, Text)>,  // have these two change places
+  family: cli.File?,         // have the people in this file play the parts
   out: cli.File?,            // save the letter here, and don't print it
   picture: cli.File?,        // also draw the table, course by course, in this SVG file
   guests: Bool,              // list who can be seated, and stop
 }
 
 Options is cli.Cli {
-  names as "NAME", swap as "--swap NAME NAME", out as "-o --out"
+  names as "NAME", swap as "--swap NAME NAME", family as "--family FILE", out as "-o --out"
 }
 
-type SameFile {}
-
-// Fails if the picture is a file that the letter is also going to, by --out or by the shell's `>`.
-// A pipe or a terminal can take both.
-fn keep_apart(drawing: Path, out: Path?) {
-  is_file = io.stat(drawing)?.kind == :file
-  if is_file and io.is_same_file(drawing, out else "/dev/stdout") { fail SameFile {} }
+table Clash | message: LogLine {
+  outputs   | "the letter and the picture can't go to the same file"
+  family    | "the letter and the picture can't go to the family file"
 }
 
-fn run(options: Options) {
+// Fails if `file` is one that an output is also going to, by name or else by the shell's `>`.
+// A pipe or a terminal can be shared.
+fn keep_apart(file: Path, out: Path?, clash: Clash) {
+  is_file = io.stat(file)?.kind == :file
+  if is_file and io.is_same_file(file, out else "/dev/stdout") { fail clash }
+}
+
+// The command that plays this evening again.
+fn command_for(evening: Evening, family: Family, file_name: Str?) -> Text {
+  var command = "kindly --seed {evening.seed}"
+  if file_name is some(name) {
+    // By itself, a name that begins with a dash would be taken for an option.
+    command.add(" --family{if name.starts_with("-") { "=" } else { " " }}{shell.quote(name)}")
+  }
+
+  "{command} {evening.seating.names(family)}"
+}
+
+fn run(options: Options, family: Family) {
   // Only the seed is left to chance, and only if none was given.
   claim if options.seed is not none { Random.below never called }
 
-  if options.guests { return io.write_stdout(usual.guest_list()) }
+  if options.guests { return io.write_stdout(family.guest_list()) }
+
+  if options.family is some(file) {
+    keep_apart(file.path(), options.out?.path(), :family)
+    if options.picture is some(drawing) { keep_apart(file.path(), drawing.path(), :family) }
+  }
 
   seed = options.seed else Random.below(1_000_000)
   var plan = if options.names.is_empty() {
-    Seating.risk(seed)
+    Seating.risk(seed, family)
   } else {
-    Seating.parse(options.names)
+    Seating.parse(options.names, family)
   }
 
-  for (one, other) in options.swap { plan = plan.swapped(one, other) }
+  for (one, other) in options.swap { plan = plan.swapped(one, other, family) }
 
   evening = Evening.play(plan, seed)
   if options.picture is some(file) {
-    keep_apart(file.path(), options.out?.path())
+    keep_apart(file.path(), options.out?.path(), :outputs)
     io.save_or_print(file.path(), add => add(picture(evening)))
 
     // Of a new file, this can only be told now that it exists.
-    keep_apart(file.path(), options.out?.path())
+    keep_apart(file.path(), options.out?.path(), :outputs)
   }
 
-  letter = chronicle.letter(evening)
-  again = "To have this evening again:\nkindly --seed {seed} {plan.names()}"
-  io.save_or_print(options.out?.path(), add => add("{letter}\n\n{again}\n"))
+  letter = chronicle.letter(evening, family)
+  again = "To have this evening again:\n{command_for(evening, family, options.family?.text())}"
+
+  // A file's name needn't be UTF-8, and has to be printed as it was given.
+  io.save_or_print(options.out?.path(), add => {
+    add("{letter}\n\n")
+    add(system.raw_name_bytes("{again}\n"))
+  })
+}
+
+fn read_family(file: Path?) -> Family {
+  if file is some(path) { Family.parse(io.read(path)) } else { usual }
 }
 
 fn main() -> u8 {
   options = cli.read<Options>("kindly") catch e { return cli.report(e) }
-  run(options) catch e {
+  family = read_family(options.family?.path()) catch e {
+    return match e {
+      FamilyError(problem) =>
+        io.report(2, "kindly: in the family file, {system.unquoted_line(problem.message())}")
+      io.Error(problem) => io.report(2, "kindly: {problem}")
+    }
+  }
+
+  run(options, family) catch e {
     return match e {
       seating.SeatingError(problem) =>
-        io.report(2, "kindly: {system.unquoted_line(problem.message(usual))}")
-      SameFile(_) => io.report(2, "kindly: the letter and the picture can't go to the same file")
+        io.report(2, "kindly: {system.unquoted_line(problem.message(family))}")
+      Clash(clash) => io.report(2, "kindly: {clash.message}")
       io.Error(problem) => io.report(1, "kindly: {problem}")
     }
   }

@@ -122,3 +122,78 @@ test "the hint about swaps is for the table as it was played" with scenarios {
     expect printed("{command} --swap otto lucian").contains("no two people changing places")
   })
 }
+
+const ours = """
+  # Comments and blank lines are skipped.
+  nell: Priya
+  hester: Joan
+  augusta: Margaret, Peggy
+  vivienne: Zoë
+  otto: Grandma Edith, she
+  pip: little Sam, he, is nine, and misses nothing
+  """
+
+test "a family plays the same evening as its parts, under its own names" (seed: Int)
+    with scenarios {
+  evening = Evening.play(Seating.parse(["augusta", "pip", "otto", "vivienne"]), seed)
+  letter = chronicle.letter(evening, Family.parse(ours))
+  with_tool(() => {
+    write_file("ours.txt", ours)
+    again = "kindly --seed {seed} --family ours.txt margaret sam edith zoë"
+    expect run_command("--seed {seed} --family ours.txt margaret Edith sam ZOË --swap SAM edith")
+      == CommandResult { stdout: "{letter}\n\nTo have this evening again:\n{again}\n" }
+    expect run_command("--family ours.txt --guests")
+      == CommandResult { stdout: Family.parse(ours).guest_list() }
+  })
+}
+
+test "the last line repeats a family's evening, whatever they and their file are called"
+    with scenarios {
+  file = each("ours.txt", "Priya's family.txt", "-ours", "--seed", "#1", "für $HOME")
+  with_tool(() => {
+    write_file(
+      "./{file}",
+      "otto: Pip, he\npip: O'Neil, he\nida: İpek, she\njuno: ΝΊΚΟΣ, he\naugusta: Sıla",
+    )
+    first = run_command("--family={shell.quote(file)} --swap SILA pip")
+    command = first.stdout.lines().last() else panic("there's a letter")
+    expect first.exit_code == 0 and run_command(command.trim_prefix("kindly ")) == first
+  })
+}
+
+test "a bad family is refused in one line, and nothing is written" with scenarios {
+  with_tool(() => {
+    for (file, names, sign) in [
+      ("# Table Nine\n\nnell: Priya\notto: Grandma Edith\nbob: Bob, he\n", "", "line 4"),
+      ("augusta: Dolores\n", "otto pip", "Dolores"),
+      ("augusta: Dolores\n", "--guests", "Dolores"),
+      (ours, "sam otto", "nobody called \"otto\""),
+      (ours, "sam zoë", "seat both margaret and zoë"),
+    ] {
+      write_file("ours.txt", file)
+      outcome =
+        run_command("--seed 1 --family ours.txt {names} --out letter.txt --picture table.svg")
+      expect outcome.exit_code == 2 and outcome.stdout == ""
+      expect outcome.stderr.lines().size == 1 and outcome.stderr.contains(sign)
+      expect read_file("letter.txt") is none and read_file("table.svg") is none
+    }
+  })
+}
+
+test "a family file that can't be read is refused" with scenarios {
+  with_tool(() => {
+    outcome = run_command("--family {each("missing.txt", ".")} --out letter.txt")
+    expect outcome.exit_code == 2 and outcome.stderr.lines().size == 1
+    expect read_file("letter.txt") is none
+  })
+}
+
+test "neither output replaces the family file, and then the other isn't written" with scenarios {
+  outputs = each("--out ./ours.txt --picture other", "--picture ./ours.txt --out other")
+  with_tool(() => {
+    write_file("ours.txt", ours)
+    expect run_command("--family ours.txt {outputs}")
+      == refusal("the letter and the picture can't go to the family file")
+    expect read_file("ours.txt") == ours and read_file("other") is none
+  })
+}
