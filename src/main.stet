@@ -70,7 +70,7 @@ fn run(options: Options, family: Family) {
   evening = Evening.play(plan, seed)
   if options.picture is some(file) {
     keep_apart(file.path(), options.out?.path(), :outputs)
-    io.save_or_print(file.path(), add => add(picture(evening)))
+    io.save_or_print(file.path(), add => add(picture(evening, family)))
 
     // Of a new file, this can only be told now that it exists.
     keep_apart(file.path(), options.out?.path(), :outputs)

@@ -140,8 +140,10 @@ test "a family plays the same evening as its parts, under its own names" (seed: 
   with_tool(() => {
     write_file("ours.txt", ours)
     again = "kindly --seed {seed} --family ours.txt margaret sam edith zoë"
-    expect run_command("--seed {seed} --family ours.txt margaret Edith sam ZOË --swap SAM edith")
-      == CommandResult { stdout: "{letter}\n\nTo have this evening again:\n{again}\n" }
+    expect run_command(
+      "--seed {seed} --family ours.txt margaret Edith sam ZOË --swap SAM edith --picture t.svg"
+    ) == CommandResult { stdout: "{letter}\n\nTo have this evening again:\n{again}\n" }
+    expect read_file("t.svg") == picture(evening, Family.parse(ours))
     expect run_command("--family ours.txt --guests")
       == CommandResult { stdout: Family.parse(ours).guest_list() }
   })

@@ -2,10 +2,14 @@
 import markup
 import unicode/wrapping
 import ./evening { Delivery, Evening, Exchange }
+import ./family { Family, usual }
 import ./finale { Outcome }
-import ./sketch { arrows, aunt_face, color_of, direct_line, table_and_guests }
+import ./seating { Seating }
+import ./sketch {
+  above_names, arrows, aunt_face, color_of, direct_line, extra_width, table_and_guests,
+}
 
-const panel_width = 480
+const usual_panel_width = 480
 const panel_top = 205  // from a panel's top edge to the middle of its table
 const top_margin = 120
 const caption_columns = 68.0
@@ -13,11 +17,12 @@ const caption_columns = 68.0
 // `depth` is how far the drawing reaches below the middle of its table.
 type Panel { drawing: Html, depth: Int }
 
-pub fn picture(evening: Evening) -> Text uses nothing {
-  var panels = evening.exchanges.map(exchange => course_panel(exchange, evening))
-  panels.push(finale_panel(evening))
+pub fn picture(evening: Evening, family: Family = usual) -> Text uses nothing {
+  var panels = evening.exchanges.map(exchange => course_panel(exchange, evening, family))
+  panels.push(finale_panel(evening, family))
 
   deepest = panels.map(panel => panel.depth).max() else panic("there's always a finale")
+  panel_width = usual_panel_width + 2 * extra_width(evening.seating, family)
   panel_height = panel_top + deepest + 10
   columns = if panels.size is 3 | 5 | 6 { 3 } else { 2 }
   width = columns * panel_width
@@ -40,36 +45,34 @@ pub fn picture(evening: Evening) -> Text uses nothing {
   sheet.xml() + "\n"
 }
 
-fn title(text: Str) -> Html {
-  "<text y='-180' text-anchor='middle' font-size='18' letter-spacing='3'>{text.upper_ascii()}</text>"
+fn title(text: Str, seating: Seating, family: Family) -> Html {
+  y = min(-180.0, above_names(seating, family))
+  "<text y='{y}' text-anchor='middle' font-size='18' letter-spacing='3'>{text.upper_ascii()}</text>"
 }
 
-fn course_panel(exchange: Exchange, evening: Evening) -> Panel {
+fn course_panel(exchange: Exchange, evening: Evening, family: Family) -> Panel {
   seating = evening.seating
   var parts: List<Html> = [
-    title("The {exchange.course.name}"),
-    table_and_guests(seating, exchange.seated.clockwise()),
+    title("The {exchange.course.name}", seating, family),
+    table_and_guests(seating, exchange.seated.clockwise(), family),
   ]
   var y = 186
   for (delivery, radius) in [(exchange.remark, 90.0), (exchange.reply, 70.0)] {
     warmths = evening.warmths_along(delivery)
     parts.push(aunt_face(delivery.sender.other(), delivery.reaction.warmth, seating))
     parts.push(arrows(delivery, warmths, exchange.side, seating, radius))
-    parts.push(said_and_heard(delivery, warmths[0], edit y))
+    parts.push(said_and_heard(delivery, warmths[0], family, edit y))
   }
 
   Panel { drawing: "{parts}", depth: y }
 }
 
-fn said_and_heard(delivery: Delivery, warmth_as_said: Int, edit y: Int) -> Html {
+fn said_and_heard(delivery: Delivery, warmth_as_said: Int, family: Family, edit y: Int) -> Html {
   remark = delivery.journey.scene.remark
   heard = delivery.journey.delivered()
-  said = caption("{delivery.sender.first_name} said: “{remark.words()}”", warmth_as_said, edit y)
-  arrived = caption(
-    "{delivery.sender.other().first_name} heard: “{heard.words()}”",
-    delivery.reaction.warmth,
-    edit y,
-  )
+  (sender, listener) = (family.aunt(delivery.sender), family.aunt(delivery.sender.other()))
+  said = caption("{sender} said: “{remark.words()}”", warmth_as_said, edit y)
+  arrived = caption("{listener} heard: “{heard.words()}”", delivery.reaction.warmth, edit y)
   y += 8
   "{said}{arrived}"
 }
@@ -96,11 +99,11 @@ table verdict(outcome: Outcome) -> (Str, Int) {
   :feud  => ("The feud goes on.", -4)
 }
 
-fn finale_panel(evening: Evening) -> Panel {
+fn finale_panel(evening: Evening, family: Family) -> Panel {
   seating = evening.seating
   (words, warmth) = verdict(evening.finale.answer.outcome)
   drawing: Html = """
-    {title("The coffee")}{table_and_guests(seating, [:aunt(:augusta), :aunt(:vivienne)])}
+    {title("The coffee", seating, family)}{table_and_guests(seating, [:aunt(:augusta), :aunt(:vivienne)], family)}
     {direct_line(seating, color_of(warmth))}
     {aunt_face(:augusta, warmth, seating)}{aunt_face(:vivienne, warmth, seating)}
     <text y="200" text-anchor="middle" font-size="15">With nobody left to ask, they spoke of {evening.finale.topic.subject}.</text>

@@ -1,7 +1,6 @@
 import math { pi, tau }
 import ./cast { Person, Sister }
 import ./listening { effect }
-import ./seating { Seating }
 import ./tables { GuestCount, any_seating }
 
 test "there's an arrow for each telling, and an empty chair for each dancer" (
@@ -26,9 +25,9 @@ fn Element.get(self, attribute: Str) -> Str {
 }
 
 // The elements of each panel, starting with its title.
-fn panels_of(evening: Evening) -> List<List<Element>> {
+fn panels_of(evening: Evening, family: Family = usual) -> List<List<Element>> {
   var panels = List<List<Element>>()
-  for piece in picture(evening).split('<') {
+  for piece in picture(evening, family).split('<') {
     (tag, some(text)) = piece.cut('>') else continue
     element = Element { tag: tag.replace("'", "\""), text: text.replace("&#39;", "'") }
     if element.get("letter-spacing") != "" { panels.push([]) }
@@ -296,7 +295,7 @@ test "the panels follow in reading order, and none hides another" (seed: Int, co
       panels[at - 1].filter_map(each => each.get("y").to_int()).max() else panic("it has text")
     next_title = panels[at][0].get("y").to_int() else panic("it has a title")
     expect if next_y == y {
-      next_x - x >= F64(panel_width)
+      next_x - x >= F64(usual_panel_width)
     } else {
       next_y + F64(next_title) > y + F64(lowest)
     }
@@ -385,5 +384,79 @@ test "every name is clear of the people, the title and the other names, at any t
     expect not name.meets(feather(panel)) and not meets_a_circle(name, panel)
     expect not name.meets(panel[0].area())
     expect not names[..at].any(other => name.meets(other))
+  }
+}
+
+test "a family's names are at their parts' chairs and in the captions" (
+  seed: Int,
+  count: GuestCount,
+) {
+  var file = "augusta: Vivienne\nvivienne: Zoë\n"
+  for guest in cast.Guest.all { file.add("{guest.name}: Dr. O'{guest.first_name}, she\n") }
+  family = Family.parse(file)
+  renamed = Map.of_pairs([("Augusta", "Vivienne"), ("Vivienne", "Zoë")])
+
+  evening = Evening.play(any_seating(seed, count), seed)
+  panels = panels_of(evening, family)
+  for at, before in panels_of(evening) {
+    expect names_in(panels[at]).map(tag => (tag.text, tag.angle(), Text(tag.get("fill"))))
+      == names_in(before)
+        .map(tag => (renamed.get(tag.text) else "O'{tag.text}", tag.angle(), Text(tag.get("fill"))))
+    expect captions(panels[at]) == captions(before).map(((words, color)) => {
+      (speaker, _) = words.cut(' ')
+      ("{renamed[speaker]}{words[speaker.size..]}", color)
+    })
+  }
+}
+
+fn names_in(panel: [Element]) -> List<Element> {
+  panel.filter(each => each.get("font-size") == "14")
+}
+
+// Where a name is written if each letter is `ems` wide, with room for accents and descenders.
+fn Element.name_area(self, ems: F64) -> Area {
+  [x, y] = numbers_in(@get("transform")) else panic("it has a place")
+  width = F64(@text.char_count()) * ems * 14.0
+  left = match @get("text-anchor") {
+    "start" => x
+    "middle" => x - width / 2.0
+    else => x - width
+  }
+
+  Area { left, top: y + @number("y") - 12.0, right: left + width, bottom: y + @number("y") + 3.0 }
+}
+
+test "even the longest names are whole, and clear of everything else, at any table" {
+  // A bold W in Georgia is the widest of the Latin letters.
+  (letter, ems) = each(("W", 1.13), ("n", 0.69), ("美", 1.0))
+  stem = letter.repeat(each(8, 14))
+  count = each(0..=10)
+  var people: List<Person> = [:aunt(:augusta)], file = "augusta: {stem}y\nvivienne: {stem}z\n"
+  for at, guest in cast.Guest.all[..count] {
+    people.push(:guest(guest))
+    file.add("{guest.name}: {stem}{"abcdefghij"[at..=at]}, he\n")
+  }
+
+  people.insert(each(1..=count + 1), :aunt(:vivienne))
+  (evening, family) = (Evening.play(Seating.of(people), 1), Family.parse(file))
+  panels = panels_of(evening, family)
+  panel = panels[0]
+  expect names_in(panel).map(tag => tag.text) == people.map(person => family.name_of(person))
+
+  // Each panel has its share of the sheet, from its title down to its captions.
+  sheet = Element { tag: picture(evening, family).cut('>').0, text: "" }
+  half = sheet.number("width") / if panels.size is 3 | 5 | 6 { 6.0 } else { 4.0 }
+  title = panel[0].area()
+  expect title.top >= F64(-panel_top)
+
+  names = names_in(panel).map(tag => tag.name_area(ems))
+  for at, name in names {
+    expect -half < name.left
+      and name.right < half
+      and title.bottom < name.top
+      and name.bottom < 174.0
+    expect not names[..at].any(other => name.meets(other))
+    letters = Area { ..name, top: name.top + 1.5, bottom: name.bottom - 3.0 }
+    expect not letters.meets(feather(panel)) and not meets_a_circle(letters, panel)
   }
 }

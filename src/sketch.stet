@@ -1,8 +1,10 @@
 // Draws the table from above, with its people and the paths of their messages, as SVG.
 import markup
 import math { pi, tau }
+import unicode
 import ./cast { Person, Sister }
 import ./evening { Delivery }
+import ./family { Family }
 import ./seating { Seating, Side }
 
 // Distances from the middle of the table.
@@ -12,6 +14,9 @@ const aunt_radius = 126.0
 const name_radius = 150.0
 
 const feather_height = 36.0  // from the middle of Vivienne's face
+
+const usual_name_width = 87  // the widest of the usual names, which every panel has room for
+const name_height = 16.0
 
 type Point { x: F64, y: F64 }
 
@@ -37,15 +42,16 @@ pub table color_of(warmth: Int) -> Str {
 }
 
 // The table, with a chair for everyone in `seating`. Those who aren't `present` have left theirs.
-pub fn table_and_guests(seating: Seating, present: [Person]) -> Html {
+pub fn table_and_guests(seating: Seating, present: [Person], family: Family) -> Html {
   circle = seating.clockwise()
   var parts: List<Html> = [
     "<circle r='{table_radius}' fill='#fff' stroke='#d9cfbb' stroke-width='2'/>",
   ]
+  tags = name_tags(seating, family)
   for chair, person in circle {
     angle = angle_of(chair, circle.size)
     is_present = present.has(person)
-    parts.push(name_tag(person, angle, is_present))
+    parts.push(tags[chair].drawn(is_present))
     if person is :guest(_) {
       figure: Html = if is_present { guest_face } else { empty_chair }
       parts.push("<g transform='translate({polar(angle, chair_radius).text()})'>{figure}</g>")
@@ -65,10 +71,22 @@ const empty_chair: Html = """
   <rect class="empty" x="-11" y="-11" width="22" height="22" rx="6" fill="none" stroke="#b9ae99" stroke-dasharray="3 3"/>
   """
 
-fn name_tag(person: Person, angle: F64, is_present: Bool) -> Html {
-  (name, weight, radius) = match person {
-    :aunt(sister) => (sister.first_name, "bold", name_radius + 3.0)
-    :guest(guest) => (guest.first_name, "normal", name_radius - 6.0)
+// The reader's font isn't known, so this allows for a wide one. Only a to z are taken to be narrow,
+// with or without accents, and not even m and w.
+fn width_of(name: Str) -> Int {
+  letters = unicode.nfd(name).char_list().filter(c => unicode.char_width(c) > 0)
+  letters.sum(c => if c is 'a'..='z' and c is not ('m' | 'w') { 10 } else { 17 })
+}
+
+// `baseline` is measured down from `place`.
+type NameTag { name: Text, weight: Text, place: Point, anchor: Text, baseline: F64 }
+
+fn NameTag.y(self) -> F64 { @place.y + @baseline }
+
+fn name_tag(person: Person, name: Str, angle: F64) -> NameTag {
+  (weight, radius) = match person {
+    :aunt(_) => ("bold", name_radius + 3.0)
+    :guest(_) => ("normal", name_radius - 6.0)
   }
 
   anchor = if angle.cos() < -0.2 { "end" } else if angle.cos() > 0.2 { "start" } else { "middle" }
@@ -80,10 +98,46 @@ fn name_tag(person: Person, angle: F64, is_present: Bool) -> Html {
     5.0
   }
 
+  NameTag { name, weight, place: polar(angle, radius), anchor, baseline }
+}
+
+// Everyone's name, clockwise from Augusta's.
+fn name_tags(seating: Seating, family: Family) -> List<NameTag> {
+  circle = seating.clockwise()
+  var tags = List.filled_by(circle.size, chair => {
+    name_tag(circle[chair], family.name_of(circle[chair]), angle_of(chair, circle.size))
+  })
+
+  // A long name at the top or the bottom spreads both ways, so it moves out past its neighbors'.
+  for chair in 0..tags.size {
+    if tags[chair].anchor != "middle" or width_of(tags[chair].name) <= usual_name_width { continue }
+    outward = if tags[chair].place.y < 0.0 { -1.0 } else { 1.0 }
+    for neighbor in [chair - 1, (chair + 1) % tags.size] {
+      gap = outward * (tags[chair].y() - tags[neighbor].y())
+      if gap < name_height { tags[chair].baseline += outward * (name_height - gap).ceil() }
+    }
+  }
+
+  tags
+}
+
+fn NameTag.drawn(self, is_present: Bool) -> Html {
   color = if is_present { "#3b3229" } else { "#b9ae99" }
   """
-    <text transform="translate({polar(angle, radius).text()})" y="{baseline}" text-anchor="{anchor}" font-size="14" font-weight="{weight}" fill="{color}">{name}</text>
+    <text transform="translate({@place.text()})" y="{@baseline}" text-anchor="{@anchor}" font-size="14" font-weight="{@weight}" fill="{color}">{@name}</text>
     """
+}
+
+// How much more room than usual the names need on each side of the table.
+pub fn extra_width(seating: Seating, family: Family) -> Int {
+  widths = seating.clockwise().map(person => width_of(family.name_of(person)))
+  max(0, (widths.max() else panic("the aunts are seated")) - usual_name_width)
+}
+
+// The lowest baseline at which a title is clear of all the names.
+pub fn above_names(seating: Seating, family: Family) -> F64 {
+  highest = name_tags(seating, family).min_by(tag => tag.y()) else panic("the aunts are seated")
+  (highest.y() - name_height).round()
 }
 
 // An aunt in her chair. Her mouth turns up or down with `warmth`.
