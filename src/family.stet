@@ -46,6 +46,11 @@ pub fn Family.name_of(self, person: Person) -> Text {
 pub fn Family.cast_guests(self) -> List<Guest> { Guest.all.filter(guest => @guests.has(guest)) }
 
 pub fn Family.invited(self) -> List<Person> {
+  claim every sister: Sister { result.has(:aunt(sister)) }
+  claim every guest: Guest {
+    result.has(:guest(guest)) == (@guests.is_empty() or @guests.has(guest))
+  }
+
   guests = Guest.all.filter(guest => @guests.is_empty() or @guests.has(guest))
   Sister.all.map(sister => Person.aunt(sister)) + guests.map(guest => Person.guest(guest))
 }
@@ -53,7 +58,17 @@ pub fn Family.invited(self) -> List<Person> {
 // The name that stands for this person on the command line.
 pub fn Family.typed_name(self, person: Person) -> Text { unicode.lower(@name_of(person)) }
 
+spec fn Family.answers_to(self, person: Person, name: Str) -> Bool {
+  key(@name_of(person)) == key(name)
+}
+
 pub fn Family.find(self, name: Str) -> Person? {
+  // A name finds somebody just if an invited person is called that, whatever the part is called.
+  claim if result is some(person) { @invited().has(person) and @answers_to(person, name) }
+  claim if result is none {
+    every person in @invited() { not @answers_to(person, name) }
+  }
+
   @invited().first_where(person => key(@name_of(person)) == key(name))
 }
 
@@ -95,6 +110,11 @@ pub fn FamilyError.message(self) -> Text {
 }
 
 pub fn Family.parse(file: [u8]) -> Family {
+  // A name at the table means one person.
+  claim if succeeds {
+    result.invited().all_distinct(person => key(result.name_of(person)))
+  }
+
   var family = Family {}, parts = Set<Text>()
   lines = (file.strip_prefix("\u{feff}") else file).split('\n').list()
   for at, bytes in lines {
@@ -103,6 +123,8 @@ pub fn Family.parse(file: [u8]) -> Family {
 
   people = family.invited()
   for at, person in people {
+    invariant people[..at].all_distinct(each => key(family.name_of(each)))
+
     name = family.name_of(person)
     if people[..at].first_where(each => key(family.name_of(each)) == key(name)) is some(other) {
       fail FamilyError.same_name(

@@ -73,6 +73,13 @@ pub fn Seating.parse(names: [Text], family: Family = usual) -> Seating {
 const regulars: List<Guest> = [:otto, :lucian, :pip]
 
 pub fn Seating.risk(seed: Int, family: Family = usual) -> Seating uses nothing {
+  // A family's guests all come, and no others do. The aunts face each other as nearly as they can.
+  claim if not family.cast_guests().is_empty() {
+    every guest: Guest { result.seats(guest) == family.cast_guests().has(guest) }
+  }
+
+  claim 0 <= result.window.size - result.band.size <= 1
+
   var rng = random.new(seed)
   var guests = family.cast_guests()
   if guests.is_empty() {
