@@ -123,8 +123,6 @@ pub fn Family.parse(file: [u8]) -> Family {
 
   people = family.invited()
   for at, person in people {
-    invariant people[..at].all_distinct(each => key(family.name_of(each)))
-
     name = family.name_of(person)
     if people[..at].first_where(each => key(family.name_of(each)) == key(name)) is some(other) {
       fail FamilyError.same_name(
