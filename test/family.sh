@@ -31,3 +31,15 @@ for name in ours "$PWD/ours" link twin; do
     cmp kept "$name"
   done
 done
+
+# The fullest table, with the longest names, from a file that's mostly comments.
+python3 - > large <<'END'
+print("nell: Priya\naugusta: O'Shaughnessy-Y\nvivienne: " + "Ж" * 15)
+print("# and so on\n" * 200_000)
+guests = "otto lucian pip ida dolores felix ambrose prudence juno barnaby".split()
+for guest in guests:
+    print(f"{guest}: Dr. {guest.rjust(15, 'W')}, she, {'goes on and on ' * 2000}")
+END
+kindly --seed 1 --family large --picture table.svg > first
+eval "$(tail -n 1 first)" | cmp - first
+python3 -c 'import xml.dom.minidom; xml.dom.minidom.parse("table.svg")'
