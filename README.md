@@ -33,6 +33,39 @@ decides their moods, their grievances and which chairs empty first, so keep it t
 two seatings. The last line of the output is the command that repeats that evening. `--picture` also
 draws the table at each course, with the path of every message.
 
+## Seating your own family
+Put your relations in a UTF-8 file, with one part to a line, in any order:
+
+    # Comments and blank lines are skipped.
+    nell: Priya
+    hester: Joan
+    augusta: Margaret, Peggy
+    vivienne: Zoë
+    otto: Grandma Edith, she
+    pip: little Sam, he, is nine, and misses nothing
+
+Then seat them by their own names, in either case:
+
+    tmp/kindly --family ours.txt --guests
+    tmp/kindly --seed 37 --family ours.txt margaret edith zoë sam --picture table.svg
+
+> Dearest Priya, …
+>
+> Edith got as far as the comma, and felt she had done enough.
+
+- The parts are nell (the bride), hester (her godmother, who writes) and the twelve that a plain
+  `--guests` lists. Nell, Hester or an aunt who's left out stays as she is.
+- A name is one word of 1 to 15 characters: letters of any alphabet, perhaps with hyphens or
+  apostrophes between them. No two who are invited can share one.
+- An aunt may have a pet name, after a comma.
+- A guest has an optional title, a name, and then `he` or `she`. Anything after a second comma
+  replaces the description.
+- If the file casts any guests, only they and the aunts are invited, and a risked seating has them
+  all. Otherwise the usual ten are invited.
+
+A family changes only what people are called, so the same parts in the same chairs have the same
+evening.
+
 ## What's checked
 **Proved,** for every seating and seed, of the evening that the letter and the picture are made from:
 - Each guest works on what the one before passed on, makes just the change that his or her habit
@@ -55,14 +88,27 @@ draws the table at each course, with the path of every message.
 - The call that picks a random seed is never made when `--seed` is given. The compiler also keeps the
   evening, the letter and the picture from using the clock, files or fresh random numbers.
 
+**Proved,** of every family:
+- If the file casts any guests, just they and the aunts are invited, and a risked seating has just
+  those guests. If it casts none, all twelve are invited. A risked seating's sides differ by at most
+  one guest.
+- A file that's accepted never gives two invited people one name. Looking up a name finds an invited
+  person who is called that, and finds nobody only if there's none. What counts as the same name, and
+  that a good file is accepted and read rightly, are only tested.
+
 **Where the proofs stop.** They're about a message's parts (its subject, tone, ending and additions),
 and not the English that's made of them. They show what an aunt goes by, but little of what she makes
 of it. They don't rule out a panic: indexes and sums are checked as the program runs.
 
 **Only tested:**
-- Reading a seating, risking one and swapping two seats, and the command's options and exit codes,
-  including that it plays the seating and seed that it was given, and refuses to send the letter and
-  the picture to one file.
+- Reading a seating, the rest of risking one, and swapping two seats, and the command's options and
+  exit codes, including that it plays the seating and seed that it was given, and refuses to send
+  the letter and the picture to one file, or either to the family file. Also that the last line, run
+  by a shell, gives the same letter.
+- That a family's letter is the usual one word for word, apart from the names, titles, descriptions
+  and guests' pronouns, and that the picture has its names at the right chairs and in the captions.
+- That the longest names fit the picture at every table. This goes by estimated widths of letters,
+  since the font is the reader's.
 - A message's words and warmth, the feeling and reply that it brings, and the choice of ending. Also
   that a change to its sentence always shows in its words.
 - The letter, which is read back and compared with generated evenings: who sat where, who is
