@@ -43,7 +43,11 @@ pub fn Family.name_of(self, person: Person) -> Text {
 }
 
 // These are in the usual order, whatever the file's was.
-pub fn Family.cast_guests(self) -> List<Guest> { Guest.all.filter(guest => @guests.has(guest)) }
+pub fn Family.cast_guests(self) -> List<Guest> {
+  claim every guest: Guest { result.has(guest) == @guests.has(guest) }
+
+  Guest.all.filter(guest => @guests.has(guest))
+}
 
 pub fn Family.invited(self) -> List<Person> {
   claim every sister: Sister { result.has(:aunt(sister)) }
