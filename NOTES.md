@@ -64,6 +64,8 @@ None.
   is bad if it isn't UTF-8, or has nothing after a comma that calls for a pet name or a description.
 - Long names widen the picture's panels, and are never shrunk or cut.
 - The last line writes a file whose name begins with a dash as `--family=-x`, so that it runs.
+  A line break in the name is kept, inside the quotes. The command reads the file afresh, so a family
+  that came through a pipe has to be piped in again.
 - A family file is refused, with exit code 2, if it can't be read, has a bad line, gives two invited
   people one name, or is where the letter or the picture would go, even by `>>`.
 - The exit code is 2 for a bad command line or seating, and 1 if the output can't be written. It's
