@@ -45,6 +45,7 @@ pub fn Family.name_of(self, person: Person) -> Text {
 // These are in the usual order, whatever the file's was.
 pub fn Family.cast_guests(self) -> List<Guest> {
   claim every guest: Guest { result.has(guest) == @guests.has(guest) }
+  claim result.all_distinct(guest => guest)
 
   Guest.all.filter(guest => @guests.has(guest))
 }

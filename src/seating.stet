@@ -84,9 +84,9 @@ pub fn Seating.risk(seed: Int, family: Family = usual) -> Seating uses nothing {
   var guests = family.cast_guests()
   if guests.is_empty() {
     guests = regulars + rng.sample(Guest.all.filter(guest => not regulars.has(guest)), 5)
+    prove guests.all_distinct(guest => guest)
   }
 
-  prove guests.all_distinct(guest => guest)
   rng.shuffle(edit guests)
   split(guests, guests.size.ceil_div(2))
 }
