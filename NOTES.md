@@ -1,7 +1,11 @@
 # Notes
 
 ## Open questions
-None.
+- With `--family`, should Hester go alphabetically by the family's own names? That would break rule
+  10, since renaming people would change which parts she says to swap. So for now she goes by the
+  parts' usual names, and then gives the family's. If Zed plays ambrose and Margaret plays augusta,
+  "Ambrose and Augusta" becomes "Zed and Margaret", which doesn't look alphabetical to the bride. To
+  have it look so, rule 10 needs an exception for this postscript.
 
 ## Rules that must always hold
 1. Every change in a message is made by someone who was sitting on its route, in that guest's own
@@ -23,6 +27,9 @@ None.
 11. A name at the table means one person, and whoever plays a part is named for all that the part
     does.
 12. The last line, run as printed, gives the same letter.
+13. Adding `--swap` and the two people that Hester names to the last line always gives an evening that
+    ends in peace.
+14. If she names no pair after a truce or a feud, then no swap would have brought peace.
 
 ## Other rules
 - The table is round, so there are two ways from one aunt to the other, and every chair is on one of
@@ -37,9 +44,14 @@ None.
 - Only guests who have just carried a message leave to dance, and nobody comes back. There are at
   most five exchanges, and fewer at a small table. With no guests at all, it's always a truce.
 - One guest alone never brings peace, and the postscript asks for another.
-- After a truce with two guests or more and no unbending aunt, the last postscript says whether a swap
-  would have brought peace. That's a swap of any two people, aunts included, on the same seed, from
-  the table as it was played after any `--swap`.
+- After a truce or a feud, the last postscript names two people whose swap would have brought peace,
+  if there are any. That's a swap of any two people, aunts included, on the same seed, from the table
+  as it was played after any `--swap`. One that only turns a feud into a truce doesn't count.
+- She writes each pair in alphabetical order, and takes the pair whose first name comes first, and
+  among those, the one whose second name does. That goes by the parts' usual names, even in a family.
+  She gives bare names, with no title or pet name.
+- If no swap would have brought peace, she says so only after a truce with two guests or more and no
+  unbending aunt.
 - An aunt believes every rumor, but only the first of Felix's endearments.
 - Each aunt comes in an unbending mood one evening in ten. She can still be touched, and answer
   kindly, but the best that her evening can end in is a truce. So on about one seed in five, no
