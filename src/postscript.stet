@@ -79,18 +79,31 @@ fn outcome_if_swapped(evening: Evening, one: Int, other: Int) -> Outcome {
   Evening.play(evening.seating.with_chairs_swapped(one, other), evening.seed).finale.answer.outcome
 }
 
-fn has_swap_for_peace(evening: Evening) -> Bool {
-  for one in 0..evening.seating.clockwise().size {
-    for other in 0..one {
-      if outcome_if_swapped(evening, one, other) == :peace { return true }
+// The chairs of the first two people, alphabetically, who would have brought peace by changing
+// places. It goes by the parts' names, so that a family changes only what the two are called.
+fn swap_for_peace(evening: Evening) -> (Int, Int)? {
+  people = evening.seating.clockwise()
+  chairs = List.filled_by(people.size, chair => chair).sorted_by(chair => people[chair].name())
+  for at, one in chairs {
+    for other in chairs[at + 1..] {
+      if outcome_if_swapped(evening, one, other) == :peace { return (one, other) }
     }
   }
 
-  false
+  none
 }
 
-const swap_might_do =
-  "I can't help thinking that if two people had changed places, we might have done it."
+const try_again = "There is always the christening. Try them in a different order."
+
+fn advice_to_swap(one: Int, other: Int, evening: Evening, family: Family) -> Text {
+  people = evening.seating.clockwise()
+  pair = "{family.name_of(people[one])} and {family.name_of(people[other])}"
+  if evening.finale.answer.outcome == :feud {
+    "{try_again} I should start by swapping {pair}."
+  } else {
+    "I can't help thinking that if {pair} had changed places, we might have done it."
+  }
+}
 
 const no_swap_would =
   "I have tried it on the back of my menu, and no two people changing places would have done it."
@@ -98,7 +111,7 @@ const no_swap_would =
 fn prospects(evening: Evening, family: Family) -> Text {
   // Nell is never sent after a swap that isn't there, or put off one that is.
   spec chair_count = evening.seating.guest_count() + 2
-  claim if result == swap_might_do {
+  claim if result.starts_with("I can't help thinking") {
     any one in 0..chair_count {
       any other in 0..one { outcome_if_swapped(evening, one, other) == :peace }
     }
@@ -116,17 +129,21 @@ fn prospects(evening: Evening, family: Family) -> Text {
     }
   }
 
+  outcome = evening.finale.answer.outcome
+  if outcome != :peace and swap_for_peace(evening) is some((one, other)) {
+    return advice_to_swap(one, other, evening, family)
+  }
+
   if evening.exchanges.is_empty() {
     return "Next time, put somebody between them. They need to be misunderstood a little first."
   }
 
-  match evening.finale.answer.outcome {
+  match outcome {
     :peace => "Keep the seating plan, but don't count on its working twice."
     _ if evening.seating.guest_count() == 1 =>
       "One messenger isn't much to work with. Next time, spare them another."
-    :truce if has_swap_for_peace(evening) => swap_might_do
     :truce => no_swap_would
-    :feud => "There is always the christening. Try them in a different order."
+    :feud => try_again
   }
 }
 

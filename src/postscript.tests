@@ -4,7 +4,7 @@ import ./message { Remark }
 import ./reading { guests_named, sisters_named }
 import ./relay { Scene }
 import ./seating { Seating }
-import ./tables { GuestCount, any_seating, swaps }
+import ./tables { GuestCount, any_seating }
 
 test "a change that was undone earns nothing" {
   remark = Remark { topic: :piano, tone: :jab, look: :tearful }
@@ -106,7 +106,7 @@ test "the bride's plan is excused just when an aunt is unbending" (seed: Int) {
   } else {
     expect advice.contains(match evening.finale.answer.outcome {
       :peace => "Keep the seating plan"
-      :truce => advice_after_truce(evening.seating, seed)
+      :truce => advice_after_truce(pairs_for_peace(evening.seating, seed))
       :feud => "There is always the christening"
     })
   }
@@ -136,8 +136,6 @@ test "the bride is only told to move people where that would change what's heard
   }
 }
 
-const hint = "I can't help thinking that if two people had changed places, we might have done it."
-
 const no_hint =
   "I have tried it on the back of my menu, and no two people changing places would have done it."
 
@@ -147,28 +145,54 @@ test "the bride isn't sent looking for a swap that doesn't exist" {
     == no_hint
 }
 
-// What Nell would find by trying every --swap herself.
-fn advice_after_truce(seating: Seating, seed: Int) -> Str {
-  outcomes = swaps(seating).map(swapped => Evening.play(swapped, seed).finale.answer.outcome)
-  if outcomes.has(:peace) { hint } else { no_hint }
+// What Nell would find by trying every --swap herself, as in "Felix and Otto". A space sorts before
+// any letter, so these are in order of the first name, and then of the second.
+fn pairs_for_peace(seating: Seating, seed: Int) -> List<Text> {
+  names = seating.clockwise().map(person => usual.name_of(person))
+  var pairs = List<Text>()
+  for one in names {
+    for other in names.filter(name => one < name) {
+      if Evening.play(seating.swapped(one, other), seed).finale.answer.outcome == :peace {
+        pairs.push("{one} and {other}")
+      }
+    }
+  }
+
+  pairs.sorted()
 }
 
-// Checks what she says about swaps, and returns it. She speaks of them only after a truce that had
-// two guests or more, and no unbending aunt.
+fn advice_after_truce(pairs: [Text]) -> Text {
+  pair = pairs.first() else return no_hint
+  "I can't help thinking that if {pair} had changed places, we might have done it."
+}
+
+const christening = "There is always the christening. Try them in a different order."
+
+fn advice_after_feud(pairs: [Text]) -> Text {
+  pair = pairs.first() else return christening
+  "{christening} I should start by swapping {pair}."
+}
+
+// Checks what she says about swaps, and returns it. She speaks of them only after a truce or a feud
+// that had two guests or more, and no unbending aunt. After any other, no swap brings peace.
 fn checked_advice(seating: Seating, seed: Int) -> Text {
   evening = Evening.play(seating, seed)
   advice = prospects(evening, usual)
+  outcome = evening.finale.answer.outcome
+  pairs = if outcome == :peace { List<Text>() } else { pairs_for_peace(seating, seed) }
   can_bend = evening.first.temper != :granite and evening.second.temper != :granite
-  if evening.finale.answer.outcome == :truce and seating.guest_count() >= 2 and can_bend {
-    expect advice == advice_after_truce(seating, seed)
+  if outcome != :peace and seating.guest_count() >= 2 and can_bend {
+    expect advice
+      == if outcome == :truce { advice_after_truce(pairs) } else { advice_after_feud(pairs) }
   } else {
-    expect advice != hint and advice != no_hint
+    expect pairs.is_empty()
+    expect not advice.contains("places") and not advice.contains("swapping")
   }
 
   advice
 }
 
-test "after a truce, she says that a swap might have brought peace just when one does" (
+test "after a truce or a feud, she names the first pair who would have brought peace, if any" (
   seed: Int,
   count: GuestCount,
 ) {
@@ -176,8 +200,22 @@ test "after a truce, she says that a swap might have brought peace just when one
 }
 
 // With few guests, peace often hangs on one swap, so a pair that she overlooked would show.
-test "at small tables she has both answers to give, and gives the right one" {
+test "at small tables she has all four answers to give, and gives the right one" {
   count = each(2..=4)
   advice = List.filled_by(300, seed => checked_advice(any_seating(seed, count), seed))
-  expect advice.has(hint) and advice.has(no_hint)
+  expect advice.has(no_hint) and advice.any(text => text.starts_with("I can't help thinking"))
+  expect advice.has(christening) and advice.any(text => text.contains("start by swapping"))
+}
+
+test "of several pairs, she goes by the first name and then by the second" {
+  seating = Seating.parse(["ambrose", "pip", "ida"])
+  expect pairs_for_peace(seating, 107)
+    == ["Ambrose and Augusta", "Ambrose and Ida", "Ambrose and Vivienne", "Augusta and Ida"]
+  expect checked_advice(seating, 107).ends_with("swapping Ambrose and Augusta.")
+}
+
+test "a family's bare names stand for the same two parts, in the same order" {
+  evening = Evening.play(Seating.parse(["ambrose", "pip", "ida"]), 107)
+  family = Family.parse("augusta: Margaret, Peggy\nambrose: Dr. Zed, he\nida: Abe, he\npip: Bo, he")
+  expect prospects(evening, family).ends_with("swapping Zed and Margaret.")
 }
