@@ -116,6 +116,7 @@ fn swap_for_peace(evening: Evening) -> (Int, Int)? {
     }
   }
 
+  // Each pair of chairs has been tried, one way round or the other.
   prove every first in 0..chairs.size {
     every second in first + 1..chairs.size {
       outcome_if_swapped(evening, chairs[first], chairs[second]) != :peace
@@ -126,10 +127,6 @@ fn swap_for_peace(evening: Evening) -> (Int, Int)? {
     every other in 0..one { outcome_if_swapped(evening, one, other) != :peace }
   } by {
     either_way_round(evening, one, other)
-    spec a = chairs.find(one) else 0
-    spec b = chairs.find(other) else 0
-    prove chairs[a] == one and chairs[b] == other
-    cases a < b
   }
 
   none
