@@ -16,8 +16,8 @@ out the dinner and writes to the bride, who missed it:
 > *"She asked about Mother's jasmine, and she's nearly crying."*
 
 Guests leave to dance after each course, until the sisters have to say something themselves. It ends
-in peace, a truce or more feud. After a truce, the letter only hints at a swap if one would bring
-peace.
+in peace, a truce or more feud. If swapping two people would have brought peace, the letter says
+which two.
 
 ## Running it
 Build it with `stet build -o tmp/kindly`, and then:
@@ -32,6 +32,24 @@ Names go clockwise round the table. If you leave the aunts out, they face each o
 decides their moods, their grievances and which chairs empty first, so keep it the same to compare
 two seatings. The last line of the output is the command that repeats that evening. `--picture` also
 draws the table at each course, with the path of every message.
+
+## Taking Hester's advice
+After a truce or a feud, the last postscript names two people who should change places, if any swap
+would have brought peace. So `tmp/kindly --seed 140 otto pip felix` ends:
+
+    P.P.P.S. I can't help thinking that if Felix and Otto had changed places, we
+    might have done it.
+
+
+    To have this evening again:
+    kindly --seed 140 augusta otto pip vivienne felix
+
+Add `--swap` and the two names to that last line, and the evening ends in peace:
+
+    tmp/kindly --seed 140 augusta otto pip vivienne felix --swap Felix Otto
+
+After a feud she says "I should start by swapping Felix and Ida." If several pairs would do, she names
+the first alphabetically. If she names none, no single swap would have brought peace.
 
 ## Seating your own family
 Put your relations in a UTF-8 file, with one part to a line, in any order:
@@ -64,7 +82,8 @@ Then seat them by their own names, in either case:
   all. Otherwise the usual ten are invited.
 
 A family changes only what people are called, so the same parts in the same chairs have the same
-evening.
+evening. For the same reason, Hester picks and orders her pair by the parts' usual names, and then
+calls them by yours. Put a name with an apostrophe in quotes, as in `--swap "O'Neil" Zoë`.
 
 ## What's checked
 **Proved,** for every seating and seed, of the evening that the letter and the picture are made from:
@@ -82,9 +101,9 @@ evening.
   mirror images.
 - Who begins, and each aunt's mood and grievances, depend on the seed alone. If either sister is
   unbending, no seating brings peace. With no guests, it's a truce.
-- If the advice that's chosen for the last postscript is that changing two places might have brought
-  peace, then swapping some pair of chairs does, on the same seed. If it's that none would, then no
-  pair does. Making the swap, and which evenings get that advice, are only tested.
+- After a truce or a feud, the last postscript advises a swap just when swapping some pair of chairs
+  brings peace on the same seed, and the two chairs that it picks are such a pair. Making the swap,
+  putting names to the chairs, and that the pair is the first alphabetically, are only tested.
 - The call that picks a random seed is never made when `--seed` is given. The compiler also keeps the
   evening, the letter and the picture from using the clock, files or fresh random numbers.
 
@@ -104,7 +123,7 @@ of it. They don't rule out a panic: indexes and sums are checked as the program 
 - Reading a seating, the rest of risking one, and swapping two seats, and the command's options and
   exit codes, including that it plays the seating and seed that it was given, and refuses to send
   the letter and the picture to one file, or either to the family file. Also that the last line, run
-  by a shell, gives the same letter.
+  by a shell, gives the same letter, and gives peace once `--swap` and Hester's two names are added.
 - That a family's letter is the usual one word for word, apart from the names, titles, descriptions
   and guests' pronouns, and that the picture has its names at the right chairs and in the captions.
 - That the longest names fit the picture at every table. This goes by estimated widths of letters,
