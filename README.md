@@ -103,7 +103,8 @@ calls them by yours. Put a name with an apostrophe in quotes, as in `--swap "O'N
   unbending, no seating brings peace. With no guests, it's a truce.
 - After a truce or a feud, the last postscript advises a swap just when swapping some pair of chairs
   brings peace on the same seed, and the two chairs that it picks are such a pair. Making the swap,
-  putting names to the chairs, and that the pair is the first alphabetically, are only tested.
+  the words and names that she puts it in, and that the pair is the first alphabetically, are only
+  tested.
 - The call that picks a random seed is never made when `--seed` is given. The compiler also keeps the
   evening, the letter and the picture from using the clock, files or fresh random numbers.
 
