@@ -86,7 +86,7 @@ evening. For the same reason, Hester picks and orders her pair by the parts' usu
 calls them by yours. Put a name with an apostrophe in quotes, as in `--swap "O'Neil" Zoë`.
 
 ## What's checked
-**Proved,** for every seating and seed, of the evening that the letter and the picture are made from:
+**Proved,** for every seating and seed:
 - Each guest works on what the one before passed on, makes just the change that his or her habit
   calls for, and leaves the rest of the message alone. A change is recorded exactly when the message
   changes, and under that guest. Nothing is added unless the one guest who would add it was on the
@@ -101,24 +101,25 @@ calls them by yours. Put a name with an apostrophe in quotes, as in `--swap "O'N
   mirror images.
 - Who begins, and each aunt's mood and grievances, depend on the seed alone. If either sister is
   unbending, no seating brings peace. With no guests, it's a truce.
-- After a truce or a feud, the last postscript advises a swap just when swapping some pair of chairs
-  brings peace on the same seed, and the two chairs that it picks are such a pair. Making the swap,
-  the words and names that she puts it in, and that the pair is the first alphabetically, are only
-  tested.
-- The call that picks a random seed is never made when `--seed` is given. The compiler also keeps the
-  evening, the letter and the picture from using the clock, files or fresh random numbers.
+- After a truce or a feud, Hester picks two chairs whose swap brings peace on the same seed. She
+  picks none only if no swap would. It's only tested that a swap moves the right two people, that she
+  names the two in those chairs, and that they're the first such pair alphabetically.
+- With `--seed`, no random seed is picked. The evening, the letter and the picture are made without
+  the clock, files or fresh random numbers.
 
 **Proved,** of every family:
 - If the file casts any guests, just they and the aunts are invited, and a risked seating has just
   those guests. If it casts none, all twelve are invited. A risked seating's sides differ by at most
   one guest.
-- A file that's accepted never gives two invited people one name. Looking up a name finds an invited
-  person who is called that, and finds nobody only if there's none. What counts as the same name, and
-  that a good file is accepted and read rightly, are only tested.
+- A file that's accepted never gives two invited people one name. Looking up a name finds the invited
+  person who is called that, if there is one. What counts as the same name is only tested.
 
-**Where the proofs stop.** They're about a message's parts (its subject, tone, ending and additions),
-and not the English that's made of them. They show what an aunt goes by, but little of what she makes
-of it. They don't rule out a panic: indexes and sums are checked as the program runs.
+**Where the proofs stop.** They're about the evening as the program works it out. That the letter, its
+postscripts and the picture tell it truly is only tested. So is reading the command line and the
+family file, including that a good file is accepted. To the proofs, a message is its parts (subject,
+tone, ending and additions), and not the English that's made of them. They show which messages an aunt
+goes by, but little of how she takes them. They don't rule out a panic: indexes and sums are checked
+as the program runs.
 
 **Only tested:**
 - Reading a seating, the rest of risking one, and swapping two seats, and the command's options and
