@@ -34,3 +34,36 @@ For the owner to decide, most noticeable first:
 6. **`--guests` takes no notice of where the output goes.** `--guests --out FILE` prints the list, and
    saves nothing. `--family ours --guests >> ours` adds the list to the family file, which is then
    refused until those lines are deleted. A letter that's sent there is refused.
+
+## 2027-01-06, again, at 98ee2f7
+**No bug found.** This one looked where the review above didn't.
+
+Tried, on the built program:
+- 6,000 letters with 1 to 10 guests, read back from their words alone, some 134,000 handovers in all.
+  Each addition came from the right guest, and what Otto, Lucian and Prudence were said to cut was what
+  had gone. Aunts who heard and believed the same words always gave the same reply. A rumor or an
+  endearment in a postscript was always the first that had reached that aunt.
+- The same 6,000 with everyone renamed, and every guest's `he` or `she` reversed. No old name was left,
+  and only names, titles and pronouns changed.
+- Pictures in a browser: the aunts side by side at a table of twelve, and Hebrew and Arabic names.
+- Options that are repeated, joined or missing a value. 19 awkward names for the family file, with the
+  last line run by bash and dash. 24 runs saving to the same two files at once.
+- Slips in a family file: UTF-16, two files joined, comments after a line, and markup in a title.
+
+For the owner to decide, most noticeable first:
+1. **An aunt who's written like a guest gets the pet name "she".** With `vivienne: Zoë, she` in the
+   file, `--seed 9 --family FILE` has Augusta confess "I still make it every year, she." There's no
+   warning, and neither `--guests` nor most letters show a pet name, so it's easily missed.
+2. **Hester can thank a guest whom the evening was better without.** `--seed 4739 augusta felix prudence
+   pip vivienne` is a feud in which Felix "did the most good". Leave him out, and it's peace. In
+   `--seed 5489 augusta otto vivienne felix lucian juno`, Juno "did the most harm", but without her the
+   peace becomes a feud. The first happened in 20 of the 6,000, and the second in 25. It's as NOTES.md
+   says, since she judges by the same remarks, and not by the evening that there would have been.
+3. **"Prudence altered nothing. She never has" can follow a change of hers.** In `--seed 1635 augusta
+   prudence ida vivienne`, she has just "corrected the record". It follows a reading back or a striking
+   out in 462 of the risked letters for seeds 0 to 1999. It's fair if it means the sender's own words.
+4. **A run that fails can still replace the picture.** `--seed 3 --picture p.svg --out nodir/x` exits
+   with 1 and saves no letter, but the old p.svg is gone.
+5. **A description's own full stop is doubled.** `pip: Sam, he, is nine.` gives "Sam, who is nine..".
+6. **The last line can lose a piped family, with no warning.** Pipe `nell: Priya` into `--seed 1 --family
+   /dev/stdin`, and run its last line with empty input: it's "Dearest Nell". NOTES.md names this gap.
