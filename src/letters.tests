@@ -576,3 +576,125 @@ test "with no guests cast, the usual ones come, and the bride may share a name" 
     """
   expect_letter(command, family, letter)
 }
+
+test "Prudence corrects the record, and then has nothing to alter" with scenarios {
+  command = "--seed 1635 augusta prudence ida vivienne"
+  letter = """
+    Dearest Nell,
+
+    You spent the whole of your own wedding dinner upstairs, being sewn back
+    into your dress, and so you missed Table Nine. I was at Table Ten, behind a
+    fern, and missed nothing. As you know, your Aunt Augusta and your Aunt
+    Vivienne have not exchanged a word in eleven years. This has never stopped
+    either of them from having a great deal to say to the other.
+
+    Vivienne had caught a little of the confetti and two glasses of champagne,
+    and was disposed to love somebody. Augusta arrived in navy, like the
+    headmistress she was, having found two misprints in the order of service.
+
+    On the window side, going from Augusta to Vivienne, sat
+
+        Miss Prudence, who is a court stenographer, and has brought her pad;
+        Great-Aunt Ida, who has left her hearing aid in the taxi.
+
+    On the band side they were elbow to elbow. They dealt with this by turning
+    their backs, and sending everything the long way round.
+
+    I give each message as it stood when it left each mouth, so that you'll know
+    whom to thank.
+
+
+                                      THE SOUP
+
+    It was chilled sorrel, and so was the company. Vivienne leaned towards Ida,
+    with very bright eyes. "Tell her I hope she enjoyed her grubby profit on the
+    old piano, and I still know my half of the duet."
+
+    (They learned duets on that piano, Augusta at the bottom, counting, and
+    Vivienne at the top, not. When the house was cleared Augusta sold it, and
+    Vivienne found out by hearing it through the wall of a public house.)
+
+        Ida thought it an odd thing to bring up, but passed it on.
+            "She says she hopes you enjoyed your grubby profit on the old
+            soprano, and she still knows her half of the duet."
+        Prudence turned back a page and corrected the record.
+            "She says she hopes you enjoyed your grubby profit on the old piano,
+            and she still knows her half of the duet."
+
+    Augusta gave the cruet a look that used to silence six hundred girls. She
+    addressed Prudence, with her colour rising. "Tell her the old piano is well
+    out of reach of her sticky fingers, and the neighbours wrote to thank me."
+
+        Prudence altered nothing. It agreed with her notes.
+        Ida took it in her bad ear. (The other is her worse ear.)
+            "She says the old soprano is well out of reach of your sticky
+            fingers, and the neighbours wrote to thank her."
+
+    Vivienne looked into her glass, and then at the bottle, and then thought
+    about the old soprano.
+
+    The band struck up a foxtrot. Ida, who took it for the Charleston, went and
+    did that. That left Prudence on the window side.
+
+
+                                      THE FISH
+
+    We had sole, rolled up tight, with a grape on it. Augusta spoke to Prudence,
+    in her silkiest voice. "Tell her I still remember her criminal handling of
+    Father's Morris, and so does the harbourmaster."
+
+    (Your grandfather's Morris went off the end of the slipway on Regatta Day,
+    with Vivienne at the wheel. Augusta, who was nineteen, told him she had been
+    driving it herself, and has been waiting to be thanked ever since.)
+
+        Prudence gave it verbatim, including the sniff.
+            "She says she still remembers your criminal handling of Father's
+            Morris, and so does the harbourmaster."
+
+    Vivienne went white under her rouge, and left it standing there alone. She
+    turned to Prudence, with a rattle of rings. "Tell her she has always been
+    such a tedious saint over Father's Morris, and nobody asked her to lie."
+
+        Prudence repeated it as if under oath.
+            "She says you have always been such a tedious saint over Father's
+            Morris, and nobody asked you to lie."
+
+    Augusta sat quite still, the way she did when the telegram came about
+    Father.
+
+    Then came a tango. Prudence adjourned, with the best man. There was nobody
+    left on the window side.
+
+    Having run out of relations so early, they ate the rest of the dinner in
+    silence.
+
+
+                                     THE COFFEE
+
+    And so the long way round was nothing but empty chairs. "Kindly tell my
+    sister," Vivienne began, and looked along the whole curve of them, until she
+    came to the person at her elbow.
+
+    "You sold our piano," said Vivienne. It got there in no time at all, and it
+    arrived whole.
+
+    Augusta had hers ready. "And I would sell it again, with you inside it."
+
+    They rose together, and gathered their wraps with the same movement, which
+    is their mother's. They left by different doors, and then had to wait for
+    taxis under the same small awning. The feud is in excellent health.
+
+    Your loving godmother,
+    Hester
+
+    P.S. Send some cake to Great-Aunt Ida, who did the most good. Prudence did
+    the most harm, and can wait for a card.
+
+    P.P.S. There is always the christening. Try them in a different order.
+
+
+    To have this evening again:
+    kindly --seed 1635 augusta prudence ida vivienne
+    """
+  expect_letter(command, "", letter)
+}
