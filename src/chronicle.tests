@@ -1,7 +1,7 @@
 import ./aunt { Reaction }
 import ./listening { effect }
 import ./message { Message }
-import ./reading { guests_named, paragraphs, phrasings, sisters_named }
+import ./reading { guests_named, paragraphs, phrasings, punctuation, sisters_named }
 import ./tables { GuestCount, any_seating }
 
 // The blocks of text that are indented, each with its lines joined and its indent.
@@ -299,4 +299,62 @@ test "a guest is blamed just when the listener would take the change less warmly
 test "at full tables she has every judgment to give, and gives the right one" {
   found = List.filled_by(200, seed => checked_judgments(seed, 10)).flat_map(each => copy each)
   expect judgments.all(((_, sentence, _)) => found.has(sentence))
+}
+
+// Each way that she has of saying that a guest left a message alone.
+const denials: List<Text> = [
+  "got through the whole of it",
+  "nothing left in it to lose",
+  "could not have put it better",
+  "waved it through",
+  "heard every word",
+  "passed it on exactly",
+  "no trouble with that one",
+  "verbatim",
+  "altered nothing",
+  "as if under oath",
+  "passed it on as it was",
+]
+
+// These would stretch a denial over the guest's other turns.
+const sweeping_words: List<Text> = [
+  "never", "ever", "always", "has", "once", "again", "yet", "still", "usual", "evening", "tonight",
+]
+
+// Checks what's said of each guest's turn against the words that went in and came out, and returns
+// the denials that were found.
+fn checked_denials(seed: Int, count: GuestCount) -> List<Text> {
+  var found = List<Text>()
+  for_each_passage(seed, count, (_, delivery, passage) => {
+    var rest: Str = passage.journey
+    for at, hop in reverse delivery.journey.hops {
+      (earlier, some(turn)) = rest.cut_text(hop.guest.first_name) else panic("it's a carrier")
+      rest = earlier
+      told = turn.replace("\"{hop.message.words()}\"", "")
+      denied = denials.filter(denial => told.contains(denial))
+      if hop.message.words() == delivery.journey.after(at).words() {
+        expect denied.size == 1
+        expect told.lower_ascii().split_in(punctuation).filter(word => sweeping_words.has(word))
+          == []
+      } else {
+        expect denied == []
+      }
+
+      found.append(denied)
+    }
+  })
+
+  found
+}
+
+test "a change is denied just when there was none, and only of that turn" (
+  seed: Int,
+  count: GuestCount,
+) {
+  _ = checked_denials(seed, count)
+}
+
+test "at full tables she has every denial to give, and each is true" {
+  found = List.filled_by(200, seed => checked_denials(seed, 10)).flat_map(each => copy each)
+  expect denials.filter(denial => not found.has(denial)) == []
 }

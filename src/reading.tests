@@ -7,7 +7,7 @@ pub fn paragraphs(page: Str) -> List<Text> {
   page.split_text("\n\n").map(block => block.words().list().join(" ")).filter(text => text != "")
 }
 
-const punctuation = ascii_set(" \n,.;:!?'\"()")
+pub const punctuation = ascii_set(" \n,.;:!?'\"()")
 
 // Every mention of a guest, in order.
 pub fn guests_named(text: Str) -> List<Guest> {
