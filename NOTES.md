@@ -30,6 +30,7 @@
 13. Adding `--swap` and the two people that Hester names to the last line always gives an evening that
     ends in peace.
 14. If she names no pair after a truce or a feud, then no swap would have brought peace.
+15. The letter never denies a change that a guest made.
 
 ## Other rules
 - The table is round, so there are two ways from one aunt to the other, and every chair is on one of

@@ -137,6 +137,8 @@ as the program runs.
   speaks in the finale, and whom the postscripts name.
 - That Hester calls a guest's change worse, or a pity, only if the listener would take it less warmly
   than the version that the guest was handed.
+- That she says a guest left a message alone just when its words didn't change, and that she doesn't
+  stretch this over other turns with a word such as "never". Both go by lists of phrases and words.
 - That each phrase for an aunt's feeling or look goes with its own occasion, and that the last words
   are all about one grievance.
 - The picture, read back like the letter: the seats, names, empty chairs, arrows, colors, smiles,

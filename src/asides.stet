@@ -159,7 +159,7 @@ fn idle(edit pen: Pen, player: Player, guest: Guest) -> Text {
     ])
     :prudence => pen.vary([
       "{name} gave it verbatim, including the sniff.",
-      "{name} altered nothing. {pronouns.opening} never has.",
+      "{name} altered nothing. It agreed with {pronouns.their} notes.",
       "{name} repeated it as if under oath.",
     ])
     else => "{name} passed it on as it was."

@@ -9,11 +9,9 @@ pub fn Sister.other(self) -> Sister {
   if self == :augusta { :vivienne } else { :augusta }
 }
 
-// `opening` is `they` at the start of a sentence.
-pub table Pronouns | opening: Str | they: Str | them: Str | their: Str | theirs: Str
-    | themself: Str {
-  he  | "He"  | "he"  | "him" | "his" | "his"  | "himself"
-  she | "She" | "she" | "her" | "her" | "hers" | "herself"
+pub table Pronouns | they: Str | them: Str | their: Str | theirs: Str | themself: Str {
+  he               | "he"      | "him"     | "his"      | "his"       | "himself"
+  she              | "she"     | "her"     | "her"      | "hers"      | "herself"
 }
 
 // A % in a habit stands for "his" or "her".

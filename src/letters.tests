@@ -357,7 +357,7 @@ test "a guest's pronouns change, and an aunt's beside them don't" with scenarios
     matinee in Harrogate. She had sent Augusta a ticket for the front row. After
     the interval it was the only empty seat in the house.)
 
-        Okafor-Williams altered nothing. He never has.
+        Okafor-Williams altered nothing. It agreed with his notes.
             "She says she did notice your cowardly exit from the Harrogate
             matinee, and she played the whole second act to your coat."
 

@@ -76,7 +76,7 @@ table pronoun_phrases(guest: Guest) -> List<(Str, Str)> {
   :dolores  => [("lowered her voice", "lowered his voice")]
   :felix    => [("until he knew", "until she knew")]
   :ambrose  => [("afraid he found", "afraid she found"), ("put his fingertips", "put her fingertips"), ("when he hears", "when she hears"), ("when he doesn't", "when she doesn't"), ("bowed his head", "bowed her head"), ("what he felt", "what she felt"), ("up his cassock", "up her cassock"), ("on his feet", "on her feet")]
-  :prudence => [("brought her pad", "brought his pad"), ("She never has", "He never has")]
+  :prudence => [("brought her pad", "brought his pad"), ("with her notes", "with his notes")]
   :juno     => [("bored she was", "bored he was"), ("soles of her boots", "soles of his boots"), ("that she was being", "that he was being")]
   :barnaby  => [("matter of his own", "matter of her own"), ("with his mouth full and his eye", "with her mouth full and her eye"), ("finished his,", "finished hers,")]
 }
