@@ -199,3 +199,12 @@ test "neither output replaces the family file, and then the other isn't written"
     expect read_file("ours.txt") == ours and read_file("other") is none
   })
 }
+
+test "an aunt who's given a pronoun isn't called by it" with scenarios {
+  with_tool(() => {
+    write_file("ours.txt", "nell: Priya\naugusta: Henrietta, Hetty\nvivienne: Zoë, She\n")
+    expect run_command("--seed 9 --family ours.txt") == refusal(
+      "in the family file, line 3: an aunt takes a pet name after the comma, and no pronoun"
+    )
+  })
+}
