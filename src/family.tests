@@ -116,3 +116,29 @@ test "the guest list is in the usual order, in a column that fits its longest na
   ]
   expect usual.guest_list().contains("\nida       Great-Aunt Ida has left her hearing aid in the")
 }
+
+// Every word of up to `size` of these letters.
+fn words_from(letters: Str, size: Int) -> List<Text> {
+  if size == 0 { return [""] }
+  endings = words_from(letters, size - 1)
+  letters.char_list().flat_map(c => endings.map(ending => "{c}{ending}")) + [""]
+}
+
+test "a word after the comma is a guest's pronoun or an aunt's pet name, and never both" {
+  (sister, space) = (each(Sister.all), each("", " ", "\t\u{a0}"))
+  for word in words_from("sSHhEea", 4).filter(each => each != "") {
+    rest = "Zoë,{space}{word}{space}"
+    is_pronoun = Family.parse("otto: {rest}").guests.has(:otto) catch _ { false }
+    if is_pronoun {
+      expect Family.parse("{sister.name}: {rest}") fails :bad_line(1, _)
+    } else {
+      expect Family.parse("{sister.name}: {rest}").pet_name(sister) == word
+    }
+  }
+}
+
+test "an aunt can still be named He or She" {
+  name = each("He", "She")
+  family = Family.parse("augusta: {name}")
+  expect family.aunt(:augusta) == name and family.pet_name(:augusta) == name
+}
