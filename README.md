@@ -75,7 +75,7 @@ Then seat them by their own names, in either case:
   `--guests` lists. Nell, Hester or an aunt who's left out stays as she is.
 - A name is one word of 1 to 15 characters: letters of any alphabet, perhaps with hyphens or
   apostrophes between them. No two who are invited can share one.
-- An aunt may have a pet name, after a comma.
+- An aunt may have a pet name, after a comma. She takes no pronoun, so `he` or `she` there is refused.
 - A guest has an optional title, a name, and then `he` or `she`. Anything after a second comma
   replaces the description.
 - If the file casts any guests, only they and the aunts are invited, and a risked seating has them

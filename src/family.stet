@@ -102,6 +102,7 @@ pub table Problem | message: Str {
   given_twice     | "this part has been given already"
   bad_name        | "a name is one word of 1 to 15 letters, perhaps with hyphens or apostrophes between them"
   no_pronoun      | "a guest's name is followed by a comma, and then he or she"
+  aunt_pronoun    | "an aunt takes a pet name after the comma, and no pronoun"
   no_description  | "there's no description after the second comma"
 }
 
@@ -163,9 +164,12 @@ fn read_name(piece: Str) -> Text {
   if is_name(name) { name } else { fail Problem.bad_name }
 }
 
+fn read_pronouns(piece: Str) -> Pronouns? { Pronouns.from_name(unicode.trim(piece).lower_ascii()) }
+
 // Reads "Margaret, Peggy", or just "Margaret".
 fn read_aunt(text: Str) -> AuntNames {
   (name, pet_name) = text.cut(',')
+  if pet_name is some(word) and read_pronouns(word) is not none { fail Problem.aunt_pronoun }
   AuntNames { name: read_name(name), pet_name: read_name(pet_name else name) }
 }
 
@@ -175,7 +179,7 @@ fn read_guest(text: Str, guest: Guest) -> Player {
   words = unicode.words(title)
   name = read_name(words.last() else fail Problem.bad_name)
   (pronoun, more) = rest.cut(',')
-  pronouns = Pronouns.from_name(unicode.trim(pronoun).lower_ascii()) else fail Problem.no_pronoun
+  pronouns = read_pronouns(pronoun) else fail Problem.no_pronoun
   description: Text = if more is some(own) {
     unicode.trim(own)
   } else {

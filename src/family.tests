@@ -61,6 +61,7 @@ const bad_lines: List<(Text, Problem)> = [
   ("augusta: Aunt Margaret", :bad_name),
   ("augusta: Margaret,", :bad_name),
   ("augusta: Margaret, Peggy, she", :bad_name),
+  ("augusta: Margaret, she", :aunt_pronoun),
   ("otto: , he", :bad_name),
   ("otto: Mr. Okafor-Williamsy, he", :bad_name),
   ("otto: Grandma Edith", :no_pronoun),
