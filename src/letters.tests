@@ -698,3 +698,213 @@ test "Prudence corrects the record, and then has nothing to alter" with scenario
     """
   expect_letter(command, "", letter)
 }
+
+test "descriptions bring their own stops, and the aunts are Hetty and Shea" with scenarios {
+  command = "--seed 9 --family ours.txt sam al bo jo"
+  family = """
+    augusta: Henrietta, Hetty
+    vivienne: Sheila, Shea
+    pip: Sam, he, is nine.
+    otto: Al, he, is deaf!
+    felix: Bo, she, writes (a little)
+    ida: Jo, she, was ninety in May.
+    """
+  letter = """
+    Dearest Nell,
+
+    You spent the whole of your own wedding dinner being photographed beside a
+    horse, and so you missed Table Nine. I was at Table Ten, behind a fern, and
+    missed nothing. As you know, your Aunt Henrietta and your Aunt Sheila have
+    not exchanged a word in eleven years. This has never stopped either of them
+    from having a great deal to say to the other.
+
+    Henrietta had wept in church, and was not yet fully dry, though she blamed
+    the lilies. Sheila had caught a little of the confetti and two glasses of
+    champagne, and was disposed to love somebody.
+
+    On the window side, going from Henrietta to Sheila, sat
+
+        Sam, who is nine.
+        Al, who is deaf!
+
+    On the band side, going from Sheila to Henrietta, sat
+
+        Bo, who writes (a little);
+        Jo, who was ninety in May.
+
+    I give each message as it stood when it left each mouth, so that you'll know
+    whom to thank.
+
+
+                                      THE SOUP
+
+    It was watercress, with a swirl of cream meant to be your initials.
+    Henrietta addressed Sam, like a woman laying down an ace. "Tell her she is
+    famous for stealing the Christmas trifle, and it has never once set."
+
+    (The trifle was your great-grandmother's, and was never written down until
+    Sheila gave it to a magazine, as "Sheila's Naughty Noel". She had changed
+    the sherry. It won a prize.)
+
+        Sam stood on his chair for a good look at the sender.
+            "She says you are famous for stealing the Christmas trifle, and it
+            has never once set. And she looked really pleased with herself."
+        Al stopped to look for his napkin, and that was the end of the part
+        about how she looked.
+            "She says you are famous for stealing the Christmas trifle, and it
+            has never once set."
+
+    Sheila did nothing dramatic at all, which is how I knew it had hurt. She
+    leaned towards Al, with a rattle of rings. "Tell her the Christmas trifle
+    was never the same after she got her stingy hands on it, and Father used to
+    give his to the dog."
+
+        Al paused for breath, and was reminded of a man he knew in Leeds.
+            "She says the Christmas trifle was never the same after you got your
+            stingy hands on it."
+        Sam delivered it at the top of his voice, with illustrations.
+            "She says the Christmas trifle was never the same after you got your
+            stingy hands on it, and her hands are wobbling."
+
+    Henrietta's back, already straight, got straighter.
+
+    The band struck up a foxtrot. Al got up, forgot why, and was danced away by
+    a bridesmaid. That left Sam on the window side.
+
+
+                                      THE FISH
+
+    We had poached salmon, in a full suit of cucumber scales. Sheila spoke to
+    Bo, with relish. "Tell her Granny's locket looks very striking on her
+    scraggy neck, and it was clever of her to visit so often at the end."
+
+    (The locket was promised to Sheila and left to Henrietta, by an old lady who
+    enjoyed that sort of thing. Henrietta wears it on all occasions when Sheila
+    is likely to be present. Nobody has ever seen it open.)
+
+        Bo felt that the scene wanted something.
+            "She says Granny's locket looks very striking on your scraggy neck,
+            and it was clever of you to visit so often at the end. And you are
+            the shore to her little boat."
+        Jo thought it an odd thing to bring up, but passed it on.
+            "She says Granny's rocket looks very striking on your scraggy neck,
+            and it was clever of you to visit so often at the end. And you are
+            the shore to her little boat."
+
+    Henrietta had prepared for many things tonight, but not for Granny's rocket.
+    She turned to Jo, biting her lip. "Tell her she is cracked, and Granny had
+    no more to do with Granny's rocket than I had, though the old lady would
+    have loved a go."
+
+        Jo, now that it was nonsense, heard every word.
+        Bo gazed at the candle until she knew what she had really meant.
+            "She says you are cracked, and Granny had no more to do with
+            Granny's rocket than she had, though the old lady would have loved a
+            go. And it has been winter in her heart without you."
+
+    Sheila looked into her glass, and then at the bottle, and then thought about
+    Granny's rocket.
+
+    Then came a tango. Bo caught a stranger's eye across the crowded room, and
+    had to go. That left Jo on the band side.
+
+
+                                     THE ROAST
+
+    There was guinea fowl, which is chicken with a grievance. Henrietta turned
+    to Sam, with very bright eyes. "Tell her I still have all nine heartless
+    words of the postcard from Lisbon, and it was a very long winter on my own."
+
+    (All through your grandmother's last winter Henrietta did the nights, and
+    Sheila was on tour. She sent one postcard. It had a tram on it, and said
+    that the weather was mixed.)
+
+        Sam was asked to say just that and nothing else.
+            "She says she still has all nine heartless words of the postcard
+            from Lisbon, and it was a very long winter on her own. And she's
+            nearly crying."
+
+    Sheila asked to hear it again, claiming the band was loud. She leaned
+    towards Sam, with one corner of her mouth misbehaving. "Tell her she was
+    loathsomely brave, and deserved better than the postcard from Lisbon, and I
+    was too frightened to come home."
+
+        Sam, who sees things from below, had noticed something.
+            "She says you were loathsomely brave, and deserved better than the
+            postcard from Lisbon, and she was too frightened to come home. And
+            she smiled by accident."
+
+    Henrietta said "Oh," in a voice I haven't heard since we were at school.
+
+    The band went into a polka. Sam went off to slide on his knees. There was
+    nobody left on the window side.
+
+
+                                     THE CHEESE
+
+    The Brie had been waiting since noon, and was making for the door. Sheila
+    addressed Jo, after some rehearsal. "Tell her I miss her plodding way with
+    the old piano, and nobody else could keep me in time."
+
+    (They learned duets on that piano, Henrietta at the bottom, counting, and
+    Sheila at the top, not. When the house was cleared Henrietta sold it, and
+    Sheila found out by hearing it through the wall of a public house.)
+
+        Jo took it in her bad ear. (The other is her worse ear.)
+            "She says she misses your plodding way with the old soprano, and
+            nobody else could keep her in time."
+
+    Henrietta searched sixty years of memory for the old soprano, and got a
+    surprise. She spoke to Jo, with her shoulders going. "Tell her she has a
+    deranged memory if she thinks I had any dealings with the old soprano, and I
+    hope she is getting enough sleep."
+
+        Jo had no trouble with that one.
+            "She says you have a deranged memory if you think she had any
+            dealings with the old soprano, and she hopes you are getting enough
+            sleep."
+
+    Sheila mouthed "the old soprano?" at a waiter, who couldn't help.
+
+    Somebody had asked for the conga. Jo, who took it for the Charleston, went
+    and did that. There was nobody left on the band side.
+
+    Having run out of relations so early, they ate the rest of the dinner in
+    silence.
+
+
+                                     THE COFFEE
+
+    And so there was nothing between them but empty chairs, with napkins on
+    them. "Kindly tell my sister," Henrietta began, and turned to the seat
+    beside her, and the one beyond that. Then there was nowhere else to look.
+
+    Henrietta said it herself, and it came out rusty. "I still make it every
+    year, Shea. It serves twelve. I am eating it until February."
+
+    Sheila waited, from habit, for somebody to pass it on. Then she understood
+    that it had already come.
+
+    "So do I. I only put it in the magazine so that you'd write in and correct
+    it."
+
+    She moved her cup closer, and then, since it was there, herself. You are to
+    expect them both at Christmas, with one trifle.
+
+    Your loving godmother,
+    Hester
+
+    P.S. Send some cake to Sam, who did the most good.
+
+    P.P.S. Sheila has written "it has been winter in her heart without you" on
+    the back of her place card. Henrietta never said it. That was Bo, and you
+    are to take it to your grave.
+
+    P.P.P.S. Keep the seating plan, but don't count on its working twice.
+
+
+    To have this evening again:
+    kindly --seed 9 --family ours.txt henrietta sam al sheila bo jo
+    """
+  expect_letter(command, family, letter)
+}
