@@ -105,3 +105,32 @@ test "a title and a description are printed as written, whatever they hold" {
   expect told.has("Pip's 100% Otto, who says \"he\" is Felix, 50% of the time.")
   expect told.any(text => text.starts_with("P.S. Send some cake to Pip's 100% Otto, who did"))
 }
+
+// Gives all four guests this description, so that it comes both within a side's list and at its
+// end.
+fn expect_introductions(description: Str, within: Str, at_end: Str) {
+  family = Family.parse("""
+    otto: Al, he, {description}
+    pip: Bo, she, {description}
+    ida: Cy, he, {description}
+    juno: Di, she, {description}
+    """)
+  told = paragraphs(letter(Evening.play(Seating.parse(["otto", "pip", "ida", "juno"]), 1), family))
+  expect told.has("Al, who {description}{within} Bo, who {description}{at_end}")
+  expect told.has("Cy, who {description}{within} Di, who {description}{at_end}")
+  expect family.guest_list().lines()[2..].all(line => line.ends_with(" {description}"))
+}
+
+test "a description is printed as typed, and gets a stop unless its last character is one" {
+  start = each("", "is nine", "is nine!", "is... well, nine")
+  stops = ".,;:!?…".char_list()
+  others = "aé美9)]\"'’”-—%*‥。".char_list()
+  for last in stops + others {
+    description = "{start}{last}"
+    if stops.has(last) {
+      expect_introductions(description, within: "", at_end: "")
+    } else {
+      expect_introductions(description, within: ";", at_end: ".")
+    }
+  }
+}
