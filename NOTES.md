@@ -75,6 +75,8 @@
   and the Turkish dotted and dotless i are one letter. Pet names may be shared.
 - In a family file, parts and `he` or `she` may be in either case. A comment takes a whole line. A line
   is bad if it isn't UTF-8, or has nothing after a comma that calls for a pet name or a description.
+- Only a description's very last character counts as its own stop, so `says "no."` still gets one.
+  The letter fills its lines, so a run of spaces in a description becomes one.
 - Long names widen the picture's panels, and are never shrunk or cut.
 - The last line writes a file whose name begins with a dash as `--family=-x`, so that it runs.
   A line break in the name is kept, inside the quotes. The command reads the file afresh, so a family

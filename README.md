@@ -77,7 +77,7 @@ Then seat them by their own names, in either case:
   apostrophes between them. No two who are invited can share one.
 - An aunt may have a pet name, after a comma. She takes no pronoun, so `he` or `she` there is refused.
 - A guest has an optional title, a name, and then `he` or `she`. Anything after a second comma
-  replaces the description.
+  replaces the description. The letter adds no stop to one that ends in any of `. , ; : ! ? …`.
 - If the file casts any guests, only they and the aunts are invited, and a risked seating has them
   all. Otherwise the usual ten are invited.
 

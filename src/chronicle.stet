@@ -86,8 +86,14 @@ fn introduce_side(edit pen: Pen, seating: Seating, side: Side, from: Sister) {
   for at, guest in guests {
     stop = if at == guests.size - 1 { "." } else { ";" }
     player = pen.family.guest(guest)
-    pen.lines("{player.title}, who {player.description}{stop}", 4)
+    pen.lines("{player.title}, who {ended(player.description, stop)}", 4)
   }
+}
+
+// A family's description may bring its own stop.
+fn ended(description: Str, stop: Str) -> Text {
+  has_stop = description.char_list().last() is some('.' | ',' | ';' | ':' | '!' | '?' | '…')
+  if has_stop { description } else { description + stop }
 }
 
 fn tell_course(edit pen: Pen, exchange: Exchange, evening: Evening) {
