@@ -908,3 +908,130 @@ test "descriptions bring their own stops, and the aunts are Hetty and Shea" with
     """
   expect_letter(command, family, letter)
 }
+
+test "names are typed with other apostrophes and hyphens than the file's" with scenarios {
+  command =
+    "--seed 5 --family ours.txt \"D'Arcy\" mary\u{2011}ann --swap \"d'arcy\" Mary\u{2010}Ann"
+  family = """
+    otto: D’Arcy, he
+    pip: Mary-Ann, she
+    """
+  letter = """
+    Dearest Nell,
+
+    You spent the whole of your own wedding dinner upstairs, being sewn back
+    into your dress, and so you missed Table Nine. I was at Table Ten, behind a
+    fern, and missed nothing. As you know, your Aunt Augusta and your Aunt
+    Vivienne have not exchanged a word in eleven years. This has never stopped
+    either of them from having a great deal to say to the other.
+
+    Augusta arrived in navy, like the headmistress she was, having found two
+    misprints in the order of service. Vivienne made her entrance late, in
+    feathers, and nobody had looked round.
+
+    On the window side, going from Augusta to Vivienne, sat
+
+        Mary-Ann, who is six, and says how people look.
+
+    On the band side, going from Vivienne to Augusta, sat
+
+        D’Arcy, who has never reached the end of a sentence.
+
+    I give each message as it stood when it left each mouth, so that you'll know
+    whom to thank.
+
+
+                                      THE SOUP
+
+    It was watercress, with a swirl of cream meant to be your initials. Augusta
+    turned to Mary-Ann, blinking rather fast. "Tell her she still overwaters
+    Mother's jasmine."
+
+    (Vivienne carried the jasmine out of your grandmother's porch on the day of
+    the funeral, while Augusta was seeing to the sandwiches. It stands in her
+    front window, which Augusta has no reason to walk past, and does.)
+
+        Mary-Ann, who sees things from below, had noticed something.
+            "She says you still overwater Mother's jasmine, and she's nearly
+            crying."
+
+    Vivienne raised one eyebrow, and kept the other in reserve. She spoke to
+    Mary-Ann, after a glance through the flowers. "Tell her Mother's jasmine is
+    managing without her beastly advice, but I never know when to prune."
+
+        Mary-Ann was asked to say just that and nothing else.
+            "She says Mother's jasmine is managing without your beastly advice,
+            but she never knows when to prune. And she looks at you when you're
+            not looking."
+
+    Augusta had a reply ready, and found that it no longer fitted.
+
+    The band struck up a foxtrot. Mary-Ann went off to slide on her knees. There
+    was nobody left on the window side.
+
+
+                                      THE FISH
+
+    We had poached salmon, in a full suit of cucumber scales. Vivienne leaned
+    towards D’Arcy, like a woman laying down an ace. "Tell her Granny's locket
+    looks very striking on her scraggy neck, and it was clever of her to visit
+    so often at the end."
+
+    (The locket was promised to Vivienne and left to Augusta, by an old lady who
+    enjoyed that sort of thing. Augusta wears it on all occasions when Vivienne
+    is likely to be present. Nobody has ever seen it open.)
+
+        D’Arcy lost the ending, and patted his pockets for it.
+            "She says Granny's locket looks very striking on your scraggy neck."
+
+    The clasp of Augusta's handbag was heard to shut. She addressed D’Arcy, with
+    her colour rising. "Tell her she would have pawned Granny's locket within
+    the week, and Granny said so too."
+
+        D’Arcy paused for breath, and was reminded of a man he knew in Leeds.
+            "She says you would have pawned Granny's locket within the week."
+
+    Vivienne's fan opened with a noise like a pheasant going up.
+
+    Then came a tango. D’Arcy got up, forgot why, and was danced away by a
+    bridesmaid. There was nobody left on the band side.
+
+    Having run out of relations so early, they ate the rest of the dinner in
+    silence.
+
+
+                                     THE COFFEE
+
+    And so there was nothing between them but empty chairs, with napkins on
+    them. "Kindly tell my sister," Augusta began, and turned to the seat beside
+    her, and the one beyond that. Then there was nowhere else to look.
+
+    I am certain that she meant to say something else. But it was eleven years
+    since she had tried, and her mouth went the way it knew. "You still
+    overwater Mother's jasmine," she said, and there was nobody to do anything
+    about it.
+
+    Vivienne had the answer to that. I saw her get it out and look at it, and
+    put it back.
+
+    "That cake was dry," she said.
+
+    "Very dry," said Augusta.
+
+    They sat on and watched the dancing, disapproving of the same people. I call
+    it a truce.
+
+    Your loving godmother,
+    Hester
+
+    P.S. Send some cake to Mary-Ann, who did the most good.
+
+    P.P.S. I have tried it on the back of my menu, and no two people changing
+    places would have done it.
+
+
+    To have this evening again:
+    kindly --seed 5 --family ours.txt augusta mary-ann vivienne d’arcy
+    """
+  expect_letter(command, family, letter)
+}

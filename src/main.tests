@@ -169,6 +169,7 @@ test "a bad family is refused in one line, and nothing is written" with scenario
       ("# Table Nine\n\nnell: Priya\notto: Grandma Edith\nbob: Bob, he\n", "", "line 4"),
       ("augusta: Dolores\n", "otto pip", "Dolores"),
       ("augusta: Dolores\n", "--guests", "Dolores"),
+      ("otto: D’Arcy, he\npip: D'Arcy, he\n", "", "share"),
       (ours, "sam otto", "nobody called \"otto\""),
       (ours, "sam zoë", "seat both margaret and zoë"),
     ] {
