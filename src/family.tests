@@ -143,3 +143,34 @@ test "an aunt can still be named He or She" {
   family = Family.parse("augusta: {name}")
   expect family.aunt(:augusta) == name and family.pet_name(:augusta) == name
 }
+
+// One name for each way of filling two gaps, with the kinds of thing that fill them.
+fn spellings() -> List<(Text, Text)> {
+  fillers: List<(Text, Text)> = [
+    ("", "nothing"),
+    ("'", "apostrophe"),
+    ("\u{2019}", "apostrophe"),
+    ("-", "hyphen"),
+    ("\u{2010}", "hyphen"),
+    ("\u{2011}", "hyphen"),
+  ]
+
+  fillers.flat_map(one => fillers.map(two => ("D{one.0}Arcy{two.0}Zoë", "{one.1} {two.1}")))
+}
+
+test "two spellings are one person just if they differ only in which apostrophe or hyphen" {
+  (written, kinds) = each(spellings())
+  family = Family.parse("otto: {written}, he")
+  for (typed, typed_kinds) in spellings() {
+    both = "otto: {written}, he\naugusta: {typed}"
+    if typed_kinds == kinds {
+      expect family.find(typed) == :guest(:otto)
+      expect family.find(unicode.upper(typed)) == :guest(:otto)
+      expect Family.parse(both) fails :same_name(_, _)
+    } else {
+      expect family.find(typed) is none
+      expect Family.parse(both).find(typed) == :aunt(:augusta)
+      expect Family.parse(both).find(written) == :guest(:otto)
+    }
+  }
+}

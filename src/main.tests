@@ -163,6 +163,22 @@ test "the last line repeats a family's evening, whatever they and their file are
   })
 }
 
+test "however a name is typed, all that's printed or drawn has the file's spelling" with scenarios {
+  (apostrophe, hyphen) = (each("'", "’"), each("-", "\u{2010}", "\u{2011}"))
+  name = "D{apostrophe}Arcy{hyphen}Ng"
+  file = "otto: {name}, he\npip: Sam, he"
+  evening = Evening.play(Seating.parse(["pip", "otto"]), 5)
+  with_tool(() => {
+    write_file("ours.txt", file)
+    for typed in ["d'arcy-ng", "D’Arcy\u{2010}Ng", "D'ARCY\u{2011}NG"].map(shell.quote) {
+      told = printed("--seed 5 --family ours.txt {typed} sam --swap sam {typed} --picture t.svg")
+      expect told.contains("{name}, who has never reached the end")
+      expect told.ends_with(" vivienne {shell.quote("d{apostrophe}arcy{hyphen}ng")}")
+      expect read_file("t.svg") == picture(evening, Family.parse(file))
+    }
+  })
+}
+
 test "a bad family is refused in one line, and nothing is written" with scenarios {
   with_tool(() => {
     for (file, names, sign) in [
