@@ -24,8 +24,8 @@
 9. She calls a guest's change worse, or a pity, only if it was.
 10. A family changes only what people are called. With the same seed, and the same parts in the same
     chairs, it's the same evening, phrase for phrase.
-11. A name at the table means one person, and whoever plays a part is named for all that the part
-    does.
+11. A name at the table means one person, however its apostrophes and hyphens were typed, and whoever
+    plays a part is named for all that the part does.
 12. The last line, run as printed, gives the same letter.
 13. Adding `--swap` and the two people that Hester names to the last line always gives an evening that
     ends in peace.
@@ -71,8 +71,9 @@
 - A name's letters may carry accents and vowel signs. Each hyphen or apostrophe, straight or curly,
   has a letter on both sides. Lines are filled by counting Unicode characters, and so are a name's 15,
   after joining its accents to their letters.
-- Two names are one if they differ only in case, or in how an accent was typed. So Strauß is STRAUSS,
-  and the Turkish dotted and dotless i are one letter. Pet names may be shared.
+- Two names are one if they differ only in case, in how an accent was typed, in which apostrophe they
+  have (' or ’), or in which hyphen (U+002D, U+2010 or U+2011). So Strauß is STRAUSS, and the Turkish
+  dotted and dotless i are one letter. Pet names may be shared.
 - In a family file, parts and `he` or `she` may be in either case. A comment takes a whole line. A line
   is bad if it isn't UTF-8, or has nothing after a comma that calls for a pet name or a description.
 - Only a description's very last character counts as its own stop, so `says "no."` still gets one.

@@ -75,6 +75,8 @@ Then seat them by their own names, in either case:
   `--guests` lists. Nell, Hester or an aunt who's left out stays as she is.
 - A name is one word of 1 to 15 characters: letters of any alphabet, perhaps with hyphens or
   apostrophes between them. No two who are invited can share one.
+- Straight and curly apostrophes count as the same, and so do the three hyphens, so `"D'Arcy"` finds
+  D’Arcy. The letter, its last line and the picture keep the file's spelling.
 - An aunt may have a pet name, after a comma. She takes no pronoun, so `he` or `she` there is refused.
 - A guest has an optional title, a name, and then `he` or `she`. Anything after a second comma
   replaces the description. The letter adds no stop to one that ends in any of `. , ; : ! ? …`.

@@ -3,8 +3,16 @@ import unicode
 
 const max_name_chars = 15
 
-// Hyphens and apostrophes, as they're typed and as a word processor sets them.
-fn is_joiner(c: Char) -> Bool { c is '-' | '\u{2010}' | '\u{2011}' | '\'' | '’' }
+// The keyboard's form of a hyphen or an apostrophe, however a word processor has set it.
+fn plain_joiner(c: Char) -> Char? {
+  match c {
+    '-' | '\u{2010}' | '\u{2011}' => '-'
+    '\'' | '’' => '\''
+    else => none
+  }
+}
+
+fn is_joiner(c: Char) -> Bool { plain_joiner(c) is not none }
 
 // An accent that's typed after its letter, or a vowel sign, as in Devanagari.
 fn is_mark(c: Char) -> Bool { unicode.category(c) is :nonspacing_mark | :spacing_mark }
@@ -25,7 +33,9 @@ pub fn is_name(word: Str) -> Bool {
 // Two names are one if they have the same key. unicode.name_key won't do, since it tells the
 // Turkish Sıla from SILA, and İpek from ipek.
 pub fn key(name: Str) -> Text {
-  unicode.fold_full(unicode.upper(unicode.nfd(name))).replace("i\u{307}", "i")
+  var plain = ""
+  for c in name.chars { plain.push_char(plain_joiner(c) else c) }
+  unicode.fold_full(unicode.upper(unicode.nfd(plain))).replace("i\u{307}", "i")
 }
 
 test "a name is letters of any alphabet, with hyphens or apostrophes between them" {
