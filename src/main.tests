@@ -225,3 +225,32 @@ test "an aunt who's given a pronoun isn't called by it" with scenarios {
     )
   })
 }
+
+test "--guests --out saves what would have been printed, whatever the seed, seating or swap"
+    with scenarios {
+  command = "--guests {each("", "--family ours.txt", "--seed 3 bob --swap bob ann")}"
+  with_tool(() => {
+    write_file("ours.txt", ours)
+    expect run_command("{command} --out list.txt") == CommandResult {}
+    expect read_file("list.txt") == run_command(command).stdout
+    outcome = run_command("{command} --out nowhere/list.txt")
+    expect outcome.exit_code == 1 and outcome.stdout == ""
+  })
+}
+
+test "the guest list doesn't replace the family file" with scenarios {
+  with_tool(() => {
+    write_file("ours.txt", "nell: Priya\n")
+    expect run_command("--family ours.txt --guests --out ours.txt")
+      == refusal("the guest list can't go to the family file")
+    expect read_file("ours.txt") == "nell: Priya\n"
+  })
+}
+
+test "there's no picture of the guest list, and then nothing is written" with scenarios {
+  with_tool(() => {
+    expect run_command("--guests --picture table.svg {each("", "--out list.txt")}")
+      == refusal("--guests can't go with --picture, since there's no picture of a list")
+    expect read_file("table.svg") is none and read_file("list.txt") is none
+  })
+}
