@@ -51,6 +51,21 @@ fn run(options: Options, family: Family) {
   // Only the seed is left to chance, and only if none was given.
   claim if options.seed is not none { Random.below never called }
 
+  // Nothing is printed or saved until it's known not to be going to the family file.
+  claim before io.save_or_print(out, _) {
+    if options.family is some(file) { keep_apart(file.path(), out, _) returned _ }
+  }
+
+  claim before io.write_stdout(_) {
+    if options.family is some(file) { keep_apart(file.path(), none, _) returned _ }
+  }
+
+  // A run that succeeds has saved each file that was asked for.
+  claim if succeeds and options.out is some(file) { io.save_or_print(file.path(), _) returned _ }
+  claim if succeeds and options.picture is some(file) {
+    io.save_or_print(file.path(), _) returned _
+  }
+
   if options.guests { return io.write_stdout(family.guest_list()) }
 
   if options.family is some(file) {

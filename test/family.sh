@@ -23,10 +23,12 @@ cp ours kept
 ln -s ours link
 ln ours twin
 for name in ours "$PWD/ours" link twin; do
-  for output in "--out '$name' --picture new" "--picture '$name' --out new" ">> '$name'"; do
+  for output in "--out '$name' --picture new" "--picture '$name' --out new" ">> '$name'" \
+    "--guests --out '$name'" "--guests >> '$name'" "--guests --out /dev/stdout >> '$name'"; do
     code=0
     eval "kindly --family ours $output" 2> err || code=$?
     test $code = 2
+    grep -q 'family file' err
     test ! -e new
     cmp kept "$name"
   done
