@@ -31,6 +31,8 @@
     ends in peace.
 14. If she names no pair after a truce or a feud, then no swap would have brought peace.
 15. The letter never denies a change that a guest made.
+16. The program never writes to the family file, and a run that succeeds has written every file that
+    was asked for.
 
 ## Other rules
 - The table is round, so there are two ways from one aunt to the other, and every chair is on one of
@@ -83,7 +85,9 @@
   A line break in the name is kept, inside the quotes. The command reads the file afresh, so a family
   that came through a pipe has to be piped in again.
 - A family file is refused, with exit code 2, if it can't be read, has a bad line, gives two invited
-  people one name, or is where the letter or the picture would go, even by `>>`.
+  people one name, or is where the letter, the picture or the guest list would go, even by `>>`.
+- `--guests` takes no notice of a seed, a seating or a swap. With `--picture` it's a bad command line,
+  though a bad family file is reported first.
 - The exit code is 2 for a bad command line or seating, and 1 if the output can't be written. It's
   also 2 if the letter and the picture would go to one file, by `--out` or by `>`. That file is left
   as it was, or if there wasn't one, it has just the picture.

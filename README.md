@@ -31,7 +31,8 @@ Build it with `stet build -o tmp/kindly`, and then:
 Names go clockwise round the table. If you leave the aunts out, they face each other. The seed
 decides their moods, their grievances and which chairs empty first, so keep it the same to compare
 two seatings. The last line of the output is the command that repeats that evening. `--picture` also
-draws the table at each course, with the path of every message.
+draws the table at each course, with the path of every message. `--out` saves the letter, or the list
+from `--guests`, in place of printing it. There's no picture of a list.
 
 ## Taking Hester's advice
 After a truce or a feud, the last postscript names two people who should change places, if any swap
@@ -116,6 +117,12 @@ calls them by yours. Put a name with an apostrophe in quotes, as in `--swap "O'N
 - A file that's accepted never gives two invited people one name. Looking up a name finds the invited
   person who is called that, if there is one. What counts as the same name is only tested.
 
+**Proved,** of the outputs:
+- A run that succeeds has saved the files that `--out` and `--picture` name. What's in them is only
+  tested.
+- The letter, the picture and the guest list are each sent only after their destination has passed the
+  check against the family file. That the check knows the file by any name is only tested.
+
 **Where the proofs stop.** They're about the evening as the program works it out. That the letter, its
 postscripts and the picture tell it truly is only tested. So is reading the command line and the
 family file, including that a good file is accepted. To the proofs, a message is its parts (subject,
@@ -126,8 +133,8 @@ as the program runs.
 **Only tested:**
 - Reading a seating, the rest of risking one, and swapping two seats, and the command's options and
   exit codes, including that it plays the seating and seed that it was given, and refuses to send
-  the letter and the picture to one file, or either to the family file. Also that the last line, run
-  by a shell, gives the same letter, and gives peace once `--swap` and Hester's two names are added.
+  the letter and the picture to one file, or any output to the family file. Also that the last line,
+  run by a shell, gives the same letter, and peace once `--swap` and Hester's two names are added.
 - That a family's letter is the usual one word for word, apart from the names, titles, descriptions
   and guests' pronouns, and that the picture has its names at the right chairs and in the captions.
 - That the longest names fit the picture at every table. This goes by estimated widths of letters,

@@ -15,7 +15,7 @@ data Options {
   seed: Int?,                // the same seed and seating give the same evening
   swap: List<(Text, Text)>,  // have these two change places
   family: cli.File?,         // have the people in this file play the parts
-  out: cli.File?,            // save the letter here, and don't print it
+  out: cli.File?,            // save the letter or the list here, and don't print it
   picture: cli.File?,        // also draw the table, course by course, in this SVG file
   guests: Bool,              // list who can be seated, and stop
 }
@@ -24,9 +24,11 @@ Options is cli.Cli {
   names as "NAME", swap as "--swap NAME NAME", family as "--family FILE", out as "-o --out"
 }
 
-table Clash | message: LogLine {
-  outputs   | "the letter and the picture can't go to the same file"
-  family    | "the letter and the picture can't go to the family file"
+table Clash  | message: LogLine {
+  outputs    | "the letter and the picture can't go to the same file"
+  family     | "the letter and the picture can't go to the family file"
+  list       | "the guest list can't go to the family file"
+  drawn_list | "--guests can't go with --picture, since there's no picture of a list"
 }
 
 // Fails if `file` is one that an output is also going to, by name or else by the shell's `>`.
@@ -66,11 +68,17 @@ fn run(options: Options, family: Family) {
     io.save_or_print(file.path(), _) returned _
   }
 
-  if options.guests { return io.write_stdout(family.guest_list()) }
+  if options.guests and options.picture is not none { fail Clash.drawn_list }
 
   if options.family is some(file) {
-    keep_apart(file.path(), options.out?.path(), :family)
+    keep_apart(file.path(), options.out?.path(), if options.guests { :list } else { :family })
     if options.picture is some(drawing) { keep_apart(file.path(), drawing.path(), :family) }
+  }
+
+  if options.guests {
+    list = family.guest_list()
+    file = options.out else return io.write_stdout(list)
+    return io.save_or_print(file.path(), add => add(list))
   }
 
   seed = options.seed else Random.below(1_000_000)
