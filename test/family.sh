@@ -34,6 +34,12 @@ for name in ours "$PWD/ours" link twin; do
   done
 done
 
+# Nor is it told of its own refusal.
+code=0
+kindly --family ours --guests >> ours 2>&1 || code=$?
+test $code = 2
+cmp kept ours
+
 # The fullest table, with the longest names, from a file that's mostly comments.
 python3 - > large <<'END'
 print("nell: Priya\naugusta: O'Shaughnessy-Y\nvivienne: " + "Ж" * 15)
