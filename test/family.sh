@@ -40,6 +40,24 @@ kindly --family ours --guests >> ours 2>&1 || code=$?
 test $code = 2
 cmp kept ours
 
+# That goes for every kind of error, and the exit code is what it would have been.
+echo 'nonsense' > bad
+while read -r want file options; do
+  cp "$file" before
+  code=0
+  kindly --family "$file" $options > first 2>> "$file" || code=$?
+  test $code = "$want"
+  cmp before "$file"
+done <<'END'
+2 bad
+2 ours nobody
+2 ours --out both --picture both
+2 ours --guests --picture new
+2 link --out /dev/stderr
+1 twin --out nowhere/letter
+0 ours --seed 1
+END
+
 # The fullest table, with the longest names, from a file that's mostly comments.
 python3 - > large <<'END'
 print("nell: Priya\naugusta: O'Shaughnessy-Y\nvivienne: " + "Ж" * 15)
