@@ -86,6 +86,9 @@
   that came through a pipe has to be piped in again.
 - A family file is refused, with exit code 2, if it can't be read, has a bad line, gives two invited
   people one name, or is where the letter, the picture or the guest list would go, even by `>>`.
+- If errors are sent to the family file, as by `2>>`, none is printed, and only the exit code tells.
+  `--help` and a command line that can't be read are answered before any file is known to be the
+  family's, so they go wherever they're sent. And a single `>` has the shell empty the file first.
 - `--guests` takes no notice of a seed, a seating or a swap. With `--picture` it's a bad command line,
   though a bad family file is reported first.
 - The exit code is 2 for a bad command line or seating, and 1 if the output can't be written. It's

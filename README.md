@@ -133,8 +133,9 @@ as the program runs.
 **Only tested:**
 - Reading a seating, the rest of risking one, and swapping two seats, and the command's options and
   exit codes, including that it plays the seating and seed that it was given, and refuses to send
-  the letter and the picture to one file, or any output to the family file. Also that the last line,
-  run by a shell, gives the same letter, and peace once `--swap` and Hester's two names are added.
+  the letter and the picture to one file, or any output or error to the family file. Also that the
+  last line, run by a shell, gives the same letter, and gives peace once `--swap` and Hester's two
+  names are added.
 - That a family's letter is the usual one word for word, apart from the names, titles, descriptions
   and guests' pronouns, and that the picture has its names at the right chairs and in the captions.
 - That the longest names fit the picture at every table. This goes by estimated widths of letters,

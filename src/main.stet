@@ -113,22 +113,38 @@ fn read_family(file: Path?) -> Family {
   if file is some(path) { Family.parse(io.read(path)) } else { usual }
 }
 
+// Like io.report, but keeps quiet if the shell's `2>>` would add the message to the family file.
+fn report(family_file: Path?, code: u8, reason: LogLine) -> u8 {
+  if family_file is some(file) {
+    keep_apart(file, "/dev/stderr", :family) catch e {
+      // A file that can't even be looked at may be what there is to report.
+      if e is Clash(_) { return code }
+    }
+  }
+
+  io.report(code, reason)
+}
+
 fn main() -> u8 {
   options = cli.read<Options>("kindly") catch e { return cli.report(e) }
-  family = read_family(options.family?.path()) catch e {
+  family_file = options.family?.path()
+  family = read_family(family_file) catch e {
     return match e {
-      FamilyError(problem) =>
-        io.report(2, "kindly: in the family file, {system.unquoted_line(problem.message())}")
-      io.Error(problem) => io.report(2, "kindly: {problem}")
+      FamilyError(problem) => report(
+        family_file,
+        2,
+        "kindly: in the family file, {system.unquoted_line(problem.message())}",
+      )
+      io.Error(problem) => report(family_file, 2, "kindly: {problem}")
     }
   }
 
   run(options, family) catch e {
     return match e {
       seating.SeatingError(problem) =>
-        io.report(2, "kindly: {system.unquoted_line(problem.message(family))}")
-      Clash(clash) => io.report(2, "kindly: {clash.message}")
-      io.Error(problem) => io.report(1, "kindly: {problem}")
+        report(family_file, 2, "kindly: {system.unquoted_line(problem.message(family))}")
+      Clash(clash) => report(family_file, 2, "kindly: {clash.message}")
+      io.Error(problem) => report(family_file, 1, "kindly: {problem}")
     }
   }
 
