@@ -1,11 +1,8 @@
 # Notes
 
 ## Open questions
-- With `--family`, should Hester go alphabetically by the family's own names? That would break rule
-  10, since renaming people would change which parts she says to swap. So for now she goes by the
-  parts' usual names, and then gives the family's. If Zed plays ambrose and Margaret plays augusta,
-  "Ambrose and Augusta" becomes "Zed and Margaret", which doesn't look alphabetical to the bride. To
-  have it look so, rule 10 needs an exception for this postscript.
+- Should `--out a --out b` be refused? As with `--seed`, the later one replaces the earlier, so only b
+  counts as asked for under rule 16. The same goes for `--picture`.
 
 ## Rules that must always hold
 1. Every change in a message is made by someone who was sitting on its route, in that guest's own
@@ -51,8 +48,8 @@
   if there are any. That's a swap of any two people, aunts included, on the same seed, from the table
   as it was played after any `--swap`. One that only turns a feud into a truce doesn't count.
 - She writes each pair in alphabetical order, and takes the pair whose first name comes first, and
-  among those, the one whose second name does. That goes by the parts' usual names, even in a family.
-  She gives bare names, with no title or pet name.
+  among those, the one whose second name does. That goes by the parts' usual names, even in a family,
+  since rule 10 has no exception. She gives bare names, with no title or pet name.
 - If no swap would have brought peace, she says so only after a truce with two guests or more and no
   unbending aunt.
 - An aunt believes every rumor, but only the first of Felix's endearments.
