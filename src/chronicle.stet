@@ -92,7 +92,7 @@ fn introduce_side(edit pen: Pen, seating: Seating, side: Side, from: Sister) {
 
 // A family's description may bring its own stop.
 fn ended(description: Str, stop: Str) -> Text {
-  has_stop = description.char_list().last() is some('.' | ',' | ';' | ':' | '!' | '?' | '…')
+  has_stop = [".", ",", ";", ":", "!", "?", "…"].any(mark => description.ends_with(mark))
   if has_stop { description } else { description + stop }
 }
 
