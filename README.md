@@ -118,8 +118,8 @@ calls them by yours. Put a name with an apostrophe in quotes, as in `--swap "O'N
   person who is called that, if there is one. What counts as the same name is only tested.
 
 **Proved,** of the outputs:
-- A run that succeeds has saved the files that `--out` and `--picture` name. What's in them is only
-  tested.
+- Making a letter or a guest list succeeds only if the files that `--out` and `--picture` name have
+  been saved. What's in them, and the exit code, are only tested.
 - The letter, the picture and the guest list are each sent only after their destination has passed the
   check against the family file. That the check knows the file by any name is only tested.
 

@@ -62,6 +62,10 @@ fn run(options: Options, family: Family) {
     if options.family is some(file) { keep_apart(file.path(), none, _) returned _ }
   }
 
+  // Those two are its only ways to write.
+  claim never uses files except [files.read, io.save_or_print]
+  claim never uses Stdout except [io.save_or_print, io.write_stdout]
+
   // A run that succeeds has saved each file that was asked for.
   claim if succeeds and options.out is some(file) { io.save_or_print(file.path(), _) returned _ }
   claim if succeeds and options.picture is some(file) {
