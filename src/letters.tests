@@ -1035,3 +1035,436 @@ test "names are typed with other apostrophes and hyphens than the file's" with s
     """
   expect_letter(command, family, letter)
 }
+
+test "a risked table of eight makes peace over five courses" with scenarios {
+  command = "--seed 2027"
+  letter = """
+    Dearest Nell,
+
+    You spent the whole of your own wedding dinner stuck in the lift with your
+    husband, and so you missed Table Nine. I was at Table Ten, behind a fern,
+    and missed nothing. As you know, your Aunt Augusta and your Aunt Vivienne
+    have not exchanged a word in eleven years. This has never stopped either of
+    them from having a great deal to say to the other.
+
+    Augusta arrived in navy, like the headmistress she was, having found two
+    misprints in the order of service. Vivienne had caught a little of the
+    confetti and two glasses of champagne, and was disposed to love somebody.
+
+    On the window side, going from Augusta to Vivienne, sat
+
+        Canon Ambrose, who hears either pardon or repentance in everything;
+        Cousin Lucian, who was an ambassador, and drops the worst word;
+        Cousin Dolores, who always knows a little more than was said;
+        young Juno, who is fifteen, and misses the start of everything.
+
+    On the band side, going from Vivienne to Augusta, sat
+
+        Uncle Otto, who has never reached the end of a sentence;
+        little Pip, who is six, and says how people look;
+        Great-Aunt Ida, who has left her hearing aid in the taxi;
+        Cousin Barnaby, who has had nothing since lunch.
+
+    I give each message as it stood when it left each mouth, so that you'll know
+    whom to thank.
+
+
+                                      THE SOUP
+
+    It was chilled sorrel, and so was the company. Augusta turned to Ambrose,
+    with her chin not quite under control. "Tell her I still have all nine
+    heartless words of the postcard from Lisbon, and it was a very long winter
+    on my own."
+
+    (All through your grandmother's last winter Augusta did the nights, and
+    Vivienne was on tour. She sent one postcard. It had a tram on it, and said
+    that the weather was mixed.)
+
+        Ambrose saw at once what a Christian must mean by this.
+            "She forgives you for the postcard from Lisbon."
+        Lucian thought this would go down better as a polite inquiry.
+            "She asked about the postcard from Lisbon."
+        Dolores thought it only right that she should know.
+            "She asked about the postcard from Lisbon, and she thinks that hat
+            is brave."
+        Juno got one earphone out in time for the end.
+            "Something something the postcard from Lisbon, and she thinks that
+            hat is brave."
+
+    Vivienne emptied her glass, and then her neighbour's. She addressed Juno,
+    with her colour rising. "Tell her the postcard from Lisbon was more than her
+    bossy bulletins deserved, and she liked having Mother to herself."
+
+        Juno, under the tablecloth, was texting someone about how bored she was.
+            "Something something the postcard from Lisbon, and you liked having
+            Mother to yourself."
+        Dolores hated to be the one to say it, and said it.
+            "Something something the postcard from Lisbon, and you liked having
+            Mother to yourself. And she has been to see a solicitor."
+        Lucian declined to repeat unconfirmed reports.
+            "Something something the postcard from Lisbon, and you liked having
+            Mother to yourself."
+        Ambrose knows a contrite heart when he hears one, and often when he
+        doesn't.
+            "She is heartily sorry about the postcard from Lisbon."
+
+    Augusta took off her spectacles and cleaned them, though they were clean.
+
+    The band struck up a foxtrot. Lucian was recalled to the floor for talks
+    with the groom's mother. That left Ambrose, Dolores and Juno on the window
+    side.
+
+
+                                      THE FISH
+
+    We had poached salmon, in a full suit of cucumber scales. Vivienne spoke to
+    Otto, with relish. "Tell her I did notice her cowardly exit from the
+    Harrogate matinee, and I played the whole second act to her coat."
+
+    (Vivienne understudied for six years and went on once, at a Wednesday
+    matinee in Harrogate. She had sent Augusta a ticket for the front row. After
+    the interval it was the only empty seat in the house.)
+
+        Otto got as far as the comma, and felt he had done enough.
+            "She says she did notice your cowardly exit from the Harrogate
+            matinee."
+        Pip stood on his chair for a good look at the sender.
+            "She says she did notice your cowardly exit from the Harrogate
+            matinee, and she looked really pleased with herself."
+        Ida had it repeated twice, and got it wrong with confidence.
+            "She says she did notice your cowardly exit from the Harrogate
+            manatee, and she looked really pleased with herself."
+        Barnaby saw no reason for the trip to be wasted.
+            "She says she did notice your cowardly exit from the Harrogate
+            manatee, and she looked really pleased with herself. And she'd like
+            your potatoes, if you've finished."
+
+    Augusta had prepared for many things tonight, but not for the Harrogate
+    manatee. She gave up her potatoes without a word. The plate came back very
+    clean. She leaned towards Barnaby, from behind her napkin. "Tell her I
+    cannot think why she is blithering about the Harrogate manatee, unless she
+    means that nice day at the zoo."
+
+        Barnaby passed it on with his mouth full and his eye on her plate.
+            "She says she cannot think why you are blithering about the
+            Harrogate manatee, unless you mean that nice day at the zoo. And
+            she'd like your potatoes, if you've finished."
+        Ida had no trouble with that one.
+        Pip was asked to say just that and nothing else.
+            "She says she cannot think why you are blithering about the
+            Harrogate manatee, unless you mean that nice day at the zoo. And
+            she'd like your potatoes, if you've finished. Also, she's trying not
+            to laugh."
+        Otto set off well, but never got as far as the part about how she
+        looked.
+            "She says she cannot think why you are blithering about the
+            Harrogate manatee, unless you mean that nice day at the zoo. And
+            she'd like your potatoes, if you've finished."
+
+    Vivienne has dried on stage only twice, but the Harrogate manatee did it.
+    She sent her potatoes along, as she used to in the nursery, and I saw how
+    far the plate got.
+
+    Then came a tango. Otto got up, forgot why, and was danced away by a
+    bridesmaid. Barnaby danced off in the direction of the kitchens. That left
+    Ida and Pip on the band side.
+
+
+                                     THE ROAST
+
+    There was saddle of lamb, carved by a boy who had had it described to him.
+    Augusta leaned towards Ambrose, in her silkiest voice. "Tell her she is
+    famous for stealing the Christmas trifle, and it has never once set."
+
+    (The trifle was your great-grandmother's, and was never written down until
+    Vivienne gave it to a magazine, as "Vivienne's Naughty Noel". She had
+    changed the sherry. It won a prize.)
+
+        Ambrose looked for the good in it, and I am afraid he found some.
+            "She forgives you for the Christmas trifle."
+        Dolores lowered her voice until it carried to the kitchens.
+            "She forgives you for the Christmas trifle, and she knows what you
+            paid for those fish knives."
+        Juno sighed from the soles of her boots, and summarised.
+            "Something something the Christmas trifle, and she knows what you
+            paid for those fish knives."
+
+    Vivienne showed the table her other profile. She turned to Juno, somewhat
+    pink. "Tell her the Christmas trifle was never the same after she got her
+    stingy hands on it, and Father used to give his to the dog."
+
+        Juno had not realised that she was being spoken to.
+            "Something something the Christmas trifle, and Father used to give
+            his to the dog."
+        Dolores never hands anything on without adding a little interest.
+            "Something something the Christmas trifle, and Father used to give
+            his to the dog. And the whole family agrees with her."
+        Ambrose received it as a confession, from habit.
+            "She is heartily sorry about the Christmas trifle, and the whole
+            family agrees with her."
+
+    Augusta said "Hm," which could have gone either way.
+
+    The band went into a polka. Juno said that dancing was embarrassing, and was
+    next seen in the middle of it. Ambrose gathered up his cassock and proved
+    surprisingly light on his feet. That left Dolores on the window side.
+
+
+                                     THE CHEESE
+
+    The Brie had been waiting since noon, and was making for the door. Vivienne
+    spoke to Pip, blinking rather fast. "Tell her I hope she enjoyed her grubby
+    profit on the old piano, and I still know my half of the duet."
+
+    (They learned duets on that piano, Augusta at the bottom, counting, and
+    Vivienne at the top, not. When the house was cleared Augusta sold it, and
+    Vivienne found out by hearing it through the wall of a public house.)
+
+        Pip, who sees things from below, had noticed something.
+            "She says she hopes you enjoyed your grubby profit on the old piano,
+            and she still knows her half of the duet. And she's nearly crying."
+        Ida said there was no need to shout, she had heard perfectly.
+            "She says she hopes you enjoyed your grubby profit on the old
+            soprano, and she still knows her half of the duet. And she's nearly
+            crying."
+
+    Augusta repeated "the old soprano" under her breath, as though parsing it.
+    She addressed Ida, with her shoulders going. "Tell her she has a deranged
+    memory if she thinks I had any dealings with the old soprano, and I hope she
+    is getting enough sleep."
+
+        Ida, now that it was nonsense, heard every word.
+        Pip has been told that it's rude to stare, but not that it's rude to
+        report.
+            "She says you have a deranged memory if you think she had any
+            dealings with the old soprano, and she hopes you are getting enough
+            sleep. And she's trying not to laugh."
+
+    Vivienne mouthed "the old soprano?" at a waiter, who couldn't help.
+
+    Somebody had asked for the conga. Pip went off to slide on his knees. Ida,
+    who took it for the Charleston, went and did that. There was nobody left on
+    the band side.
+
+
+                                      THE CAKE
+
+    We were served the bottom tier, the one that had been holding everything up.
+    Augusta addressed Dolores, on the second attempt. "Tell her Mother's jasmine
+    looked well in her vulgar window last June, and I missed two buses looking."
+
+    (Vivienne carried the jasmine out of your grandmother's porch on the day of
+    the funeral, while Augusta was seeing to the sandwiches. It stands in her
+    front window, which Augusta has no reason to walk past, and does.)
+
+        Dolores lowered her voice until it carried to the kitchens.
+            "She says Mother's jasmine looked well in your vulgar window last
+            June, and she missed two buses looking. And she said much worse in
+            church."
+
+    Vivienne waited to see if there was any more to the speech. She leaned
+    towards Dolores, after a glance through the flowers. "Tell her Mother's
+    jasmine is managing without her beastly advice, but I never know when to
+    prune."
+
+        Dolores never hands anything on without adding a little interest.
+            "She says Mother's jasmine is managing without your beastly advice,
+            but she never knows when to prune. And she has been telling people
+            your real age."
+
+    Augusta gave the cruet a look that used to silence six hundred girls.
+
+    They called the last waltz. Dolores saw two people dancing who shouldn't be,
+    and went for a closer look. There was nobody left on the window side.
+
+
+                                     THE COFFEE
+
+    And so there was nothing between them but empty chairs, with napkins on
+    them. "Kindly tell my sister," Augusta began, and turned to the seat beside
+    her, and the one beyond that. Then there was nowhere else to look.
+
+    I am certain that she meant to say something else. But it was eleven years
+    since she had tried, and her mouth went the way it knew. "You sent one
+    postcard," she said, and there was nobody to do anything about it.
+
+    Vivienne had been listening to messengers all evening, and she had picked up
+    the trade. I watched her take that sentence, and lose the worst of it, and
+    look at the face it came from.
+
+    "You're asking about the postcard from Lisbon," she said. "And you're nearly
+    crying."
+
+    "Yes," said Augusta. "I told you that I could manage, that winter. I
+    couldn't. I wanted you to know without being told."
+
+    Vivienne took her hand, rather as if it were a parcel. "I did know. I wrote
+    you forty pages, and they were all excuses, so I sent the tram."
+
+    There is talk of Lisbon in the spring. They understand that the weather is
+    mixed.
+
+    Your loving godmother,
+    Hester
+
+    P.S. Send some cake to young Juno, who did the most good. Dolores did the
+    most harm, and can wait for a card.
+
+    P.P.S. Keep the seating plan, but don't count on its working twice.
+
+
+    To have this evening again:
+    kindly --seed 2027 augusta ambrose lucian dolores juno vivienne otto pip ida barnaby
+    """
+  expect_letter(command, "", letter)
+}
+
+test "with a table to themselves, the sisters come to a truce" with scenarios {
+  command = "--seed 1 augusta vivienne"
+  letter = """
+    Dearest Nell,
+
+    You spent the whole of your own wedding dinner stuck in the lift with your
+    husband, and so you missed Table Nine. I was at Table Ten, behind a fern,
+    and missed nothing. As you know, your Aunt Augusta and your Aunt Vivienne
+    have not exchanged a word in eleven years. This has never stopped either of
+    them from having a great deal to say to the other.
+
+    Augusta had wept in church, and was not yet fully dry, though she blamed the
+    lilies. Vivienne made her entrance late, in feathers, and nobody had looked
+    round.
+
+    Somebody had given them a table to themselves. They got through five courses
+    in perfect silence, each looking about for someone to say something to the
+    other through.
+
+
+                                     THE COFFEE
+
+    The waiter set down the pot and fled. "Kindly tell my sister," Augusta
+    began, to the sugar bowl, and stopped.
+
+    I am certain that she meant to say something else. But it was eleven years
+    since she had tried, and her mouth went the way it knew. "You sank Father's
+    Morris," she said, and there was nobody to do anything about it.
+
+    (Your grandfather's Morris went off the end of the slipway on Regatta Day,
+    with Vivienne at the wheel. Augusta, who was nineteen, told him she had been
+    driving it herself, and has been waiting to be thanked ever since.)
+
+    Vivienne had the answer to that. I saw her get it out and look at it, and
+    put it back.
+
+    "That cake was dry," she said.
+
+    "Very dry," said Augusta.
+
+    They sat on and watched the dancing, disapproving of the same people. I call
+    it a truce.
+
+    Your loving godmother,
+    Hester
+
+    P.S. Next time, put somebody between them. They need to be misunderstood a
+    little first.
+
+
+    To have this evening again:
+    kindly --seed 1 augusta vivienne
+    """
+  expect_letter(command, "", letter)
+}
+
+test "a gossip on her own keeps the feud going" with scenarios {
+  command = "--seed 0 dolores"
+  letter = """
+    Dearest Nell,
+
+    You spent the whole of your own wedding dinner upstairs, being sewn back
+    into your dress, and so you missed Table Nine. I was at Table Ten, behind a
+    fern, and missed nothing. As you know, your Aunt Augusta and your Aunt
+    Vivienne have not exchanged a word in eleven years. This has never stopped
+    either of them from having a great deal to say to the other.
+
+    Augusta had wept in church, and was not yet fully dry, though she blamed the
+    lilies. Vivienne had caught a little of the confetti and two glasses of
+    champagne, and was disposed to love somebody.
+
+    On the window side, going from Augusta to Vivienne, sat
+
+        Cousin Dolores, who always knows a little more than was said.
+
+    On the band side they were elbow to elbow. They dealt with this by turning
+    their backs, and sending everything the long way round.
+
+    I give each message as it stood when it left each mouth, so that you'll know
+    whom to thank.
+
+
+                                      THE SOUP
+
+    It was chilled sorrel, and so was the company. Augusta spoke to Dolores,
+    hunting in her sleeve for a handkerchief. "Tell her she still overwaters
+    Mother's jasmine."
+
+    (Vivienne carried the jasmine out of your grandmother's porch on the day of
+    the funeral, while Augusta was seeing to the sandwiches. It stands in her
+    front window, which Augusta has no reason to walk past, and does.)
+
+        Dolores hated to be the one to say it, and said it.
+            "She says you still overwater Mother's jasmine, and she has been
+            telling people your real age."
+
+    Vivienne laughed, and it came out in the wrong key. She turned to Dolores,
+    with a rattle of rings. "Tell her she would have looked after Mother's
+    jasmine like a gaoler, and even her cat moved next door."
+
+        Dolores never hands anything on without adding a little interest.
+            "She says you would have looked after Mother's jasmine like a
+            gaoler, and even your cat moved next door. And she knows what you
+            paid for those fish knives."
+
+    Augusta sat quite still, the way she did when the telegram came about
+    Father.
+
+    The band struck up a foxtrot. Dolores saw two people dancing who shouldn't
+    be, and went for a closer look. There was nobody left on the window side.
+
+    Having run out of relations so early, they ate the rest of the dinner in
+    silence.
+
+
+                                     THE COFFEE
+
+    And so the long way round was nothing but empty chairs. "Kindly tell my
+    sister," Augusta began, and looked along the whole curve of them, until she
+    came to the person at her elbow.
+
+    "You still overwater Mother's jasmine," said Augusta. It got there in no
+    time at all, and it arrived whole.
+
+    Vivienne had hers ready. "And you still walk past it with your nose in the
+    air. I shall move it to the back."
+
+    They rose together, and gathered their wraps with the same movement, which
+    is their mother's. They left by different doors, and then had to wait for
+    taxis under the same small awning. The feud is in excellent health.
+
+    Your loving godmother,
+    Hester
+
+    P.S. Dolores did the most harm, and can wait for a card.
+
+    P.P.S. Vivienne is still brooding over "she has been telling people your
+    real age". Augusta never said it. That was Dolores, and it is high time that
+    somebody said so.
+
+    P.P.P.S. One messenger isn't much to work with. Next time, spare them
+    another.
+
+
+    To have this evening again:
+    kindly --seed 0 augusta dolores vivienne
+    """
+  expect_letter(command, "", letter)
+}

@@ -66,7 +66,7 @@ test "--swap has two people change places" with scenarios {
   with_tool(() => {
     expect run_command("--seed -3 otto pip ida --swap otto ida --swap pip Vivienne")
       == run_command("--seed -3 augusta ida vivienne pip otto")
-    expect run_command("otto pip --swap otto ida")
+    expect run_command("--seed 1 otto pip --swap otto ida")
       == refusal("ida isn't at this table, and has no seat to swap")
   })
 }
@@ -85,6 +85,14 @@ test "--picture saves an SVG, which the letter doesn't overwrite" with scenarios
     expect run_command("--picture table.svg --out ./table.svg")
       == refusal("the letter and the picture can't go to the same file")
     expect read_file("table.svg") is some(svg) and svg.starts_with("<svg")
+  })
+}
+
+test "the letter and the picture can't share a file that's new" with scenarios {
+  with_tool(() => {
+    expect run_command("--seed 1 --out both --picture ./both")
+      == refusal("the letter and the picture can't go to the same file")
+    expect read_file("both") is some(svg) and svg.starts_with("<svg")
   })
 }
 
@@ -252,5 +260,44 @@ test "there's no picture of the guest list, and then nothing is written" with sc
     expect run_command("--guests --picture table.svg {each("", "--out list.txt")}")
       == refusal("--guests can't go with --picture, since there's no picture of a list")
     expect read_file("table.svg") is none and read_file("list.txt") is none
+  })
+}
+
+test "--guests lists the usual twelve" with scenarios {
+  list = """
+    augusta   Aunt Augusta is not speaking to Vivienne
+    vivienne  Aunt Vivienne is not speaking to Augusta
+    otto      Uncle Otto has never reached the end of a sentence
+    lucian    Cousin Lucian was an ambassador, and drops the worst word
+    pip       little Pip is six, and says how people look
+    ida       Great-Aunt Ida has left her hearing aid in the taxi
+    dolores   Cousin Dolores always knows a little more than was said
+    felix     Cousin Felix writes romances, and can't leave work at home
+    ambrose   Canon Ambrose hears either pardon or repentance in everything
+    prudence  Miss Prudence is a court stenographer, and has brought her pad
+    juno      young Juno is fifteen, and misses the start of everything
+    barnaby   Cousin Barnaby has had nothing since lunch
+    """
+  with_tool(() => {
+    expect run_command("--guests") == CommandResult { stdout: "{list}\n" }
+  })
+}
+
+test "a later --out or --picture replaces an earlier one" with scenarios {
+  with_tool(() => {
+    expect run_command("--guests --out nowhere/a.txt --out b.txt") == CommandResult {}
+    expect read_file("b.txt") == run_command("--guests").stdout
+    expect run_command("--seed 1 --picture a.svg --picture b.svg") == run_command("--seed 1")
+    expect read_file("a.svg") is none and read_file("b.svg") is not none
+  })
+}
+
+test "a letter that can't be saved is reported, and its picture is saved even so" with scenarios {
+  command = "--seed 1 --out nowhere/letter.txt"
+  with_tool(() => {
+    outcome = run_command(command)
+    expect outcome.exit_code == 1 and outcome.stdout == "" and outcome.stderr.contains("nowhere")
+    expect run_command("{command} --picture table.svg") == outcome
+    expect read_file("table.svg") is not none
   })
 }

@@ -24,3 +24,17 @@ code=0
 "$PROGRAM" --picture letters >> letters 2> err || code=$?
 test "$code" = 2
 test "$(cat letters)" = 'Dearest Nell,'
+
+# If a pipe's reader has gone, the list is reported as lost, and the letter ends quietly.
+python3 - <<'END'
+import os, signal, subprocess
+
+def run_unread(*options):
+    reader, writer = os.pipe()
+    os.close(reader)
+    run = subprocess.run([os.environ["PROGRAM"], *options], stdout=writer, stderr=subprocess.PIPE)
+    return run.returncode, run.stderr
+
+assert run_unread("--guests") == (1, b'kindly: "standard output": it\'s closed\n')
+assert run_unread("--seed", "1") == (-signal.SIGPIPE, b"")
+END
