@@ -1,13 +1,12 @@
 // The end of the letter: whom to thank, whom to blame, and what an aunt has been left believing.
+import ./advice { prospects }
 import ./aunt { Aunt }
 import ./cast { Guest }
 import ./evening { Evening }
 import ./family { Family }
-import ./finale { Outcome }
 import ./message { Addition }
 import ./pen { Pen }
 import ./relay { Journey }
-import ./seating { Seating }
 
 // How much warmer these messages leave their listener than they would with this guest's chair
 // empty. So a change earns nothing if someone further along undid it, or she didn't believe it.
@@ -73,136 +72,6 @@ fn false_belief(evening: Evening, family: Family) -> Text? {
   }
 
   none
-}
-
-// How the evening would have ended if the people in these two chairs had changed places.
-fn outcome_if_swapped(evening: Evening, one: Int, other: Int) -> Outcome {
-  Evening.play(evening.seating.with_chairs_swapped(one, other), evening.seed).finale.answer.outcome
-}
-
-spec fn has_swap_for_peace(evening: Evening) -> Bool {
-  any one in 0..evening.seating.guest_count() + 2 {
-    any other in 0..one { outcome_if_swapped(evening, one, other) == :peace }
-  }
-}
-
-// This goes by the parts' names, so that a family changes only what the two in a swap are called.
-fn chairs_alphabetically(seating: Seating) -> List<Int> {
-  claim every chair in result { 0 <= chair < seating.guest_count() + 2 }
-  claim every chair in 0..seating.guest_count() + 2 { result.has(chair) }
-  claim result.all_distinct(chair => chair)
-
-  people = seating.clockwise()
-  List.filled_by(people.size, chair => chair).sorted_by(chair => people[chair].name())
-}
-
-// The chairs of the first two people who would have brought peace by changing places.
-fn swap_for_peace(evening: Evening) -> (Int, Int)? {
-  spec chair_count = evening.seating.guest_count() + 2
-  claim if result is some((one, other)) {
-    0 <= one < chair_count
-      and 0 <= other < chair_count
-      and one != other
-      and outcome_if_swapped(evening, one, other) == :peace
-  }
-
-  claim (result is not none) == has_swap_for_peace(evening)
-
-  chairs = chairs_alphabetically(evening.seating)
-  for first in 0..chairs.size {
-    for second in first + 1..chairs.size {
-      (one, other) = (chairs[first], chairs[second])
-      if outcome_if_swapped(evening, one, other) == :peace { return (one, other) }
-    }
-  }
-
-  // Each pair of chairs has been tried, one way round or the other.
-  prove every first in 0..chairs.size {
-    every second in first + 1..chairs.size {
-      outcome_if_swapped(evening, chairs[first], chairs[second]) != :peace
-    }
-  }
-
-  prove every one in 0..chair_count {
-    every other in 0..one { outcome_if_swapped(evening, one, other) != :peace }
-  } by {
-    either_way_round(evening, one, other)
-  }
-
-  none
-}
-
-proof fn either_way_round(evening: Evening, one: Int, other: Int) {
-  require 0 <= other < one < evening.seating.guest_count() + 2
-  claim outcome_if_swapped(evening, one, other) == outcome_if_swapped(evening, other, one)
-}
-
-const try_again = "There is always the christening. Try them in a different order."
-
-fn advice_to_swap(one: Int, other: Int, evening: Evening, family: Family) -> Text {
-  people = evening.seating.clockwise()
-  pair = "{family.name_of(people[one])} and {family.name_of(people[other])}"
-  if evening.finale.answer.outcome == :feud {
-    "{try_again} I should start by swapping {pair}."
-  } else {
-    "I can't help thinking that if {pair} had changed places, we might have done it."
-  }
-}
-
-const no_swap_would =
-  "I have tried it on the back of my menu, and no two people changing places would have done it."
-
-spec fn has_unbending_aunt(evening: Evening) -> Bool {
-  evening.first.temper == :granite or evening.second.temper == :granite
-}
-
-fn prospects(evening: Evening, family: Family) -> Text {
-  // Nell is never sent after a swap that isn't there, or put off one that is.
-  claim if result.starts_with("I can't help thinking") or result.starts_with("{try_again} ") {
-    has_swap_for_peace(evening)
-  }
-
-  claim if result == no_swap_would or result == try_again { not has_swap_for_peace(evening) }
-
-  // If there's a pair to name, she names it.
-  claim if evening.finale.answer.outcome != :peace and not has_unbending_aunt(evening) {
-    if swap_for_peace(evening) is some((one, other)) {
-      result == advice_to_swap(one, other, evening, family)
-    }
-  }
-
-  for aunt in [evening.second, evening.first] {
-    if aunt.temper == :granite {
-      return "Don't blame your seating plan. Nothing would have got all the way through to {family.aunt(aunt.sister)} tonight."
-    }
-  }
-
-  outcome = evening.finale.answer.outcome
-  if outcome != :peace and swap_for_peace(evening) is some((one, other)) {
-    return advice_to_swap(one, other, evening, family)
-  }
-
-  if evening.exchanges.is_empty() {
-    return "Next time, put somebody between them. They need to be misunderstood a little first."
-  }
-
-  match outcome {
-    :peace => "Keep the seating plan, but don't count on its working twice."
-    _ if evening.seating.guest_count() == 1 =>
-      "One messenger isn't much to work with. Next time, spare them another."
-    :truce => no_swap_would
-    :feud => try_again
-  }
-}
-
-// So when she blames an unbending aunt, she isn't keeping a swap to herself either.
-pub proof fn no_swap_bends_granite(seating: Seating, seed: Int, one: Int, other: Int) {
-  require 0 <= other < one < seating.guest_count() + 2
-
-  spec evening = Evening.play(seating, seed)
-  claim if outcome_if_swapped(evening, one, other) returns outcome {
-    if has_unbending_aunt(evening) { outcome != :peace }
-  }
 }
 
 pub fn add_postscripts(edit pen: Pen, evening: Evening) {

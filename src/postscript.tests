@@ -3,6 +3,7 @@ import ./family { usual }
 import ./message { Remark }
 import ./reading { guests_named, sisters_named }
 import ./relay { Scene }
+import ./seating { Seating }
 import ./tables { GuestCount, any_seating }
 
 test "a change that was undone earns nothing" {
