@@ -1,10 +1,8 @@
 // The last postscript's advice on which two to swap, as the command prints it.
 import server/scenarios { run_command, write_file }
-import ./main as kindly
 import ./reading { paragraphs }
 import ./shell
-
-fn with_tool(scene: fn()) { scenarios.run(kindly.main, autostart: false, scene) }
+import ./tool { with_tool }
 
 fn expect_ending(command: Str, ending: Str, family: Str = "") {
   with_tool(() => {

@@ -1,5 +1,6 @@
 import ./cast { Person }
 import ./finale { Answer, Outcome }
+import ./listening { untold_aunts }
 import ./tables { GuestCount, any_seating, swaps }
 
 // Walks round the table from one aunt to the other, past the chairs of those who are away.
@@ -43,10 +44,7 @@ test "the chain at a table of eight shortens to one" (seed: Int) {
 
 test "told only what arrived, an aunt says it all again" (seed: Int, count: GuestCount) {
   evening = Evening.play(any_seating(seed, count), seed)
-
-  // A table with no guests gives the two aunts as they were before anything was said.
-  untold = Evening.play(any_seating(seed, 0), seed)
-  var aunt = each(untold.first, untold.second)
+  var aunt = each(untold_aunts(seed))
   for at, delivery in evening.deliveries() {
     if delivery.sender == aunt.sister {
       expect delivery.journey.scene.remark == if at % 2 == 0 { aunt.open() } else { aunt.reply() }

@@ -1,9 +1,9 @@
 // Whole letters to real brides, as the owner wrote them out.
 import server/scenarios { CommandResult, run_command, write_file }
-import ./main as kindly
+import ./tool { with_tool }
 
 fn expect_letter(command: Str, family: Str, letter: Str) {
-  scenarios.run(kindly.main, autostart: false, () => {
+  with_tool(() => {
     write_file("ours.txt", family)
     expect run_command(command) == CommandResult { stdout: "{letter}\n" }
   })

@@ -1,9 +1,7 @@
 // These tests run the real main on a simulated machine.
 import server/scenarios { CommandResult, read_file, run_command, write_file }
-import ./reading { paragraphs }
 import ./tables { GuestCount, any_seating }
-
-fn with_tool(scene: fn()) { scenarios.run(main, autostart: false, scene) }
+import ./tool { printed, with_tool }
 
 fn refusal(message: Str) -> CommandResult {
   CommandResult { exit_code: 2, stderr: "kindly: {message}\n" }
@@ -114,9 +112,6 @@ test "the README's evening, and its swap" with scenarios {
     expect run_command("{command} --swap otto pip").stdout.contains("The feud goes on")
   })
 }
-
-// What the command prints, without its line breaks.
-fn printed(command: Str) -> Text { paragraphs(run_command(command).stdout).join(" ") }
 
 test "the hint about swaps is for the table as it was played" with scenarios {
   with_tool(() => {

@@ -122,10 +122,15 @@ fn Element.angle(self) -> F64 {
   y.atan2(x)
 }
 
+// Only the names at the chairs are written in this size.
+fn names_in(panel: [Element]) -> List<Element> {
+  panel.filter(each => each.get("font-size") == "14")
+}
+
 data NameTag { person: Person, angle: F64, is_faded: Bool }
 
 fn name_tags(panel: [Element]) -> List<NameTag> {
-  panel.filter(each => each.get("font-size") == "14").map(each => NameTag {
+  names_in(panel).map(each => NameTag {
     person: Person.from_name(each.text) else panic("it's somebody's name"),
     angle: each.angle(),
     is_faded: each.get("fill") != "#3b3229",
@@ -319,14 +324,17 @@ fn Area.meets(self, other: Area) -> Bool {
   @left < other.right and other.left < @right and @top < other.bottom and other.top < @bottom
 }
 
+// Adds room for a name's accents above, and its descenders below.
+fn Area.padded(self) -> Area { Area { ..self, top: @top - 1.5, bottom: @bottom + 3.0 } }
+
 fn Element.number(self, attribute: Str) -> F64 { @get(attribute).to_float() else 0.0 }
 
-// Where a line of text is written, if its letters are of an ordinary width.
-fn Element.area(self) -> Area {
+// Where a line of text is written, if each letter is `ems` wide.
+fn Element.area(self, ems: F64 = 0.6) -> Area {
   place = numbers_in(@get("transform"))
   (x, y) = if place is [across, down] { (across, down) } else { (0.0, 0.0) }
   (size, baseline) = (@number("font-size"), y + @number("y"))
-  width = F64(@text.size) * (0.6 * size + @number("letter-spacing"))
+  width = F64(@text.char_count()) * (ems * size + @number("letter-spacing"))
   left = match @get("text-anchor") {
     "start" => x
     "middle" => x - width / 2.0
@@ -378,7 +386,7 @@ test "every name is clear of the people, the title and the other names, at any t
   people.insert(each(1..=count + 1), :aunt(:vivienne))
 
   panel = panels_of(Evening.play(Seating.of(people), 1))[0]
-  names = panel.filter(element => element.get("font-size") == "14").map(element => element.area())
+  names = names_in(panel).map(element => element.area())
   expect names.size == people.size
   for at, name in names {
     expect not name.meets(feather(panel)) and not meets_a_circle(name, panel)
@@ -409,23 +417,6 @@ test "a family's names are at their parts' chairs and in the captions" (
   }
 }
 
-fn names_in(panel: [Element]) -> List<Element> {
-  panel.filter(each => each.get("font-size") == "14")
-}
-
-// Where a name is written if each letter is `ems` wide, with room for accents and descenders.
-fn Element.name_area(self, ems: F64) -> Area {
-  [x, y] = numbers_in(@get("transform")) else panic("it has a place")
-  width = F64(@text.char_count()) * ems * 14.0
-  left = match @get("text-anchor") {
-    "start" => x
-    "middle" => x - width / 2.0
-    else => x - width
-  }
-
-  Area { left, top: y + @number("y") - 12.0, right: left + width, bottom: y + @number("y") + 3.0 }
-}
-
 test "even the longest names are whole, and clear of everything else, at any table" {
   // A bold W in Georgia is the widest of the Latin letters.
   (letter, ems) = each(("W", 1.13), ("n", 0.69), ("美", 1.0))
@@ -449,14 +440,14 @@ test "even the longest names are whole, and clear of everything else, at any tab
   title = panel[0].area()
   expect title.top >= F64(-panel_top)
 
-  names = names_in(panel).map(tag => tag.name_area(ems))
-  for at, name in names {
+  names = names_in(panel).map(tag => tag.area(ems))
+  for at, letters in names {
+    name = letters.padded()
     expect -half < name.left
       and name.right < half
       and title.bottom < name.top
       and name.bottom < 174.0
-    expect not names[..at].any(other => name.meets(other))
-    letters = Area { ..name, top: name.top + 1.5, bottom: name.bottom - 3.0 }
+    expect not names[..at].any(other => name.meets(other.padded()))
     expect not letters.meets(feather(panel)) and not meets_a_circle(letters, panel)
   }
 }

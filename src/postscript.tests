@@ -1,5 +1,6 @@
 import ./cast { Person, Sister }
 import ./family { usual }
+import ./listening { untold_aunts }
 import ./message { Remark }
 import ./reading { guests_named, sisters_named }
 import ./relay { Scene }
@@ -9,7 +10,7 @@ import ./tables { GuestCount, any_seating }
 test "a change that was undone earns nothing" {
   remark = Remark { topic: :piano, tone: :jab, look: :tearful }
   scene = Scene { remark, course: :soup, whim: 0 }
-  listener = Evening.play(any_seating(0, 0), 0).first
+  listener = untold_aunts(0)[0]
   expect difference_made(:pip, listener, [relay.carry(scene, [:otto, :pip])]) == 3
   expect difference_made(:lucian, listener, [relay.carry(scene, [:lucian, :prudence])]) == 0
   expect difference_made(:dolores, listener, [relay.carry(scene, [:otto, :pip])]) == 0
@@ -32,10 +33,8 @@ test "a gossip on her own is blamed, and her rumor is traced to her" {
 
 // How much warmer the two aunts ended for having this guest on the routes.
 fn good_done(guest: Guest, evening: Evening) -> Int {
-  // A table with no guests gives two aunts who have heard nothing yet.
-  untold = Evening.play(Seating.of([]) catch _ { panic("nobody is seated twice") }, 0)
   var total = evening.first.warmth() + evening.second.warmth()
-  for blank in [untold.first, untold.second] {
+  for blank in untold_aunts(0) {
     var listener = copy blank
     for exchange in evening.exchanges {
       sent = if exchange.reply.sender == listener.sister { exchange.remark } else { exchange.reply }
