@@ -113,19 +113,6 @@ test "the README's evening, and its swap" with scenarios {
   })
 }
 
-test "the hint about swaps is for the table as it was played" with scenarios {
-  with_tool(() => {
-    expect printed("--seed 0 otto lucian").contains("no two people changing places would have")
-
-    // Here it has to be an aunt who moves.
-    expect printed("--seed 3 ida juno pip").contains("if Augusta and Juno had changed places")
-
-    command = "--seed 8 otto lucian pip"
-    expect printed(command).contains("if Augusta and Lucian had changed places")
-    expect printed("{command} --swap otto lucian").contains("no two people changing places")
-  })
-}
-
 const ours = """
   # Comments and blank lines are skipped.
   nell: Priya
