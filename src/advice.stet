@@ -66,7 +66,7 @@ pub fn prospects(evening: Evening, family: Family) -> Text {
   }
 
   match advice_for(evening) {
-    :blame_aunt(sister) => "Don't blame your seating plan. Nothing would have got all the way through to {family.aunt(sister)} tonight."
+    :blame_aunt(sister) => "Don't blame your seating plan. Nothing would have got all the way through to {family.aunt_name(sister)} tonight."
     :keep_plan => "Keep the seating plan, but don't count on its working twice."
     :swap_chairs(one, other) => advice_to_swap(one, other, evening, family)
     :seat_a_guest =>

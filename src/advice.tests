@@ -33,7 +33,7 @@ test "the bride is only told to move people where that would change what's heard
   if advice.contains("changed places") or advice.contains("different order") {
     people = evening.seating.clockwise()
     expect people.any(one => people.any(other => {
-      swapped = Evening.play(evening.seating.swapped(one.name(), other.name()), seed)
+      swapped = Evening.play(evening.seating.swapped(one.part_key(), other.part_key()), seed)
       (swapped.first.heard, swapped.second.heard) != (evening.first.heard, evening.second.heard)
     }))
   }

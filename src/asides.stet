@@ -8,7 +8,7 @@ import ./relay { Change, Hop, Scene }
 // `is_worse` says whether the listener would take this guest's version less warmly than the one
 // that the guest was handed.
 pub fn aside(edit pen: Pen, hop: Hop, scene: Scene, is_worse: Bool) -> Text {
-  player = pen.family.guest(hop.guest)
+  player = pen.family.player(hop.guest)
   if hop.change is some(change) {
     changed(edit pen, player, change, scene, is_worse)
   } else {

@@ -15,7 +15,7 @@ pub table Pronouns | they: Str | them: Str | their: Str | theirs: Str | themself
 }
 
 // A % in a habit stands for "his" or "her".
-pub table Guest | first_name: Str | title: Str       | pronouns: Pronouns | habit: Str {
+pub table Guest | first_name: Str | titled_name: Str | pronouns: Pronouns | habit: Str {
   otto          | "Otto"          | "Uncle Otto"     | :he                | "has never reached the end of a sentence"
   lucian        | "Lucian"        | "Cousin Lucian"  | :he                | "was an ambassador, and drops the worst word"
   pip           | "Pip"           | "little Pip"     | :he                | "is six, and says how people look"
@@ -32,21 +32,21 @@ pub fn Guest.description(self, pronouns: Pronouns) -> Text { @habit.replace("%",
 
 pub type Person = aunt(Sister) | guest(Guest)
 
-// The name that stands for this part in a family file.
-pub fn Person.name(self) -> Str {
+// The word that stands for this part in a family file, such as "otto", whoever plays it.
+pub fn Person.part_key(self) -> Str {
   match self {
     :aunt(sister) => sister.name
     :guest(guest) => guest.name
   }
 }
 
-pub fn Person.from_name(name: Str) -> Person? {
-  lower = name.lower_ascii()
+pub fn Person.from_part_key(key: Str) -> Person? {
+  lower = key.lower_ascii()
   if Sister.from_name(lower) is some(sister) { return :aunt(sister) }
   :guest(try Guest.from_name(lower))
 }
 
-test "everyone is found by name" (person: Person) {
-  expect Person.from_name(person.name()) == person
-  expect Person.from_name(person.name().upper_ascii()) == person
+test "every part is found by its key" (person: Person) {
+  expect Person.from_part_key(person.part_key()) == person
+  expect Person.from_part_key(person.part_key().upper_ascii()) == person
 }

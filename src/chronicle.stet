@@ -32,7 +32,7 @@ fn greet(edit pen: Pen, evening: Evening) {
     "You spent the whole of your own wedding dinner stuck in the lift with your husband",
   ])
 
-  (augusta, vivienne) = (pen.family.aunt(:augusta), pen.family.aunt(:vivienne))
+  (augusta, vivienne) = (pen.family.aunt_name(:augusta), pen.family.aunt_name(:vivienne))
   pen.paragraph("""
     {absence}, and so you missed Table Nine. I was at Table Ten, behind a fern, and missed nothing.
     As you know, your Aunt {augusta} and your Aunt {vivienne} have not exchanged a word in eleven
@@ -42,7 +42,7 @@ fn greet(edit pen: Pen, evening: Evening) {
 }
 
 fn entrance(aunt: Aunt, family: Family) -> Text {
-  name = family.aunt(aunt.sister)
+  name = family.aunt_name(aunt.sister)
   match (aunt.sister, aunt.temper) {
     (:augusta, :mellow) =>
       "{name} had wept in church, and was not yet fully dry, though she blamed the lilies."
@@ -80,13 +80,13 @@ fn introduce_side(edit pen: Pen, seating: Seating, side: Side, from: Sister) {
       """)
   }
 
-  (start, end) = (pen.family.aunt(from), pen.family.aunt(from.other()))
+  (start, end) = (pen.family.aunt_name(from), pen.family.aunt_name(from.other()))
   pen.paragraph("On {side.place()}, going from {start} to {end}, sat")
   pen.gap()
   for at, guest in guests {
     stop = if at == guests.size - 1 { "." } else { ";" }
-    player = pen.family.guest(guest)
-    pen.lines("{player.title}, who {ended(player.description, stop)}", 4)
+    player = pen.family.player(guest)
+    pen.lines("{player.titled_name}, who {ended(player.description, stop)}", 4)
   }
 }
 
@@ -99,7 +99,7 @@ fn ended(description: Str, stop: Str) -> Text {
 fn tell_course(edit pen: Pen, exchange: Exchange, evening: Evening) {
   pen.heading("The {exchange.course.name}")
   setting = pen.vary(exchange.course.dishes())
-  speaker = pen.family.aunt(exchange.remark.sender)
+  speaker = pen.family.aunt_name(exchange.remark.sender)
   pen.paragraph("{setting} {address(edit pen, exchange.remark, speaker)}")
   pen.paragraph("({story(exchange.remark.journey.scene.remark.topic, pen.family)})")
   tell_journey(edit pen, exchange.remark, evening)
@@ -113,7 +113,7 @@ fn tell_course(edit pen: Pen, exchange: Exchange, evening: Evening) {
 
 fn address(edit pen: Pen, delivery: Delivery, speaker: Str) -> Text {
   remark = delivery.journey.scene.remark
-  messenger = pen.family.guest(delivery.journey.hops[0].guest).name
+  messenger = pen.family.player(delivery.journey.hops[0].guest).name
   approach = pen.vary(["turned to %", "addressed %", "leaned towards %", "spoke to %"], messenger)
   "{speaker} {approach}, {manner(edit pen, remark.look)}. \"{remark.words()}\""
 }
@@ -137,13 +137,13 @@ fn tell_arrival(edit pen: Pen, delivery: Delivery) -> Text {
 
 fn tell_dance(exchange: Exchange, family: Family) -> Text {
   var sentences = Text(tune(exchange.course))
-  for dancer in exchange.dancers { sentences.add(" {departure(dancer, family.guest(dancer))}") }
+  for dancer in exchange.dancers { sentences.add(" {departure(dancer, family.player(dancer))}") }
 
   staying = exchange.seated.side(exchange.side).filter(guest => not exchange.dancers.has(guest))
   if staying.is_empty() {
     sentences + " There was nobody left on {exchange.side.place()}."
   } else {
-    names = staying.map(guest => family.guest(guest).name)
+    names = staying.map(guest => family.player(guest).name)
     sentences + " That left {listed(names)} on {exchange.side.place()}."
   }
 }

@@ -3,8 +3,8 @@ import unicode
 import ./cast { Guest, Person, Pronouns, Sister }
 import ./names { is_name, key }
 
-// Whoever plays a guest. `title` includes the name, as in "Grandma Edith".
-pub data Player { name: Text, title: Text, pronouns: Pronouns, description: Text }
+// Whoever plays a guest. If `name` is "Edith", `titled_name` may be "Grandma Edith".
+pub data Player { name: Text, titled_name: Text, pronouns: Pronouns, description: Text }
 
 data AuntNames { name: Text, pet_name: Text }
 
@@ -18,7 +18,7 @@ pub type Family {
 
 pub const usual = Family {}
 
-pub fn Family.aunt(self, sister: Sister) -> Text {
+pub fn Family.aunt_name(self, sister: Sister) -> Text {
   if @aunts.get(sister) is some(cast) { cast.name } else { sister.first_name }
 }
 
@@ -26,10 +26,10 @@ pub fn Family.pet_name(self, sister: Sister) -> Text {
   if @aunts.get(sister) is some(cast) { cast.pet_name } else { sister.pet_name }
 }
 
-pub fn Family.guest(self, guest: Guest) -> Player {
+pub fn Family.player(self, guest: Guest) -> Player {
   @guests.get(guest) else Player {
     name: guest.first_name,
-    title: guest.title,
+    titled_name: guest.titled_name,
     pronouns: guest.pronouns,
     description: guest.description(guest.pronouns),
   }
@@ -37,8 +37,8 @@ pub fn Family.guest(self, guest: Guest) -> Player {
 
 pub fn Family.name_of(self, person: Person) -> Text {
   match person {
-    :aunt(sister) => @aunt(sister)
-    :guest(guest) => @guest(guest).name
+    :aunt(sister) => @aunt_name(sister)
+    :guest(guest) => @player(guest).name
   }
 }
 
@@ -85,8 +85,8 @@ pub fn Family.guest_list(self) -> Text {
   var list = ""
   for person in people {
     about = match person {
-      :aunt(sister) => "Aunt {@aunt(sister)} is not speaking to {@aunt(sister.other())}"
-      :guest(guest) => "{@guest(guest).title} {@guest(guest).description}"
+      :aunt(sister) => "Aunt {@aunt_name(sister)} is not speaking to {@aunt_name(sister.other())}"
+      :guest(guest) => "{@player(guest).titled_name} {@player(guest).description}"
     }
 
     list.add("{@typed_name(person).pad_end(longest + 2)}{about}\n")
@@ -132,8 +132,8 @@ pub fn Family.parse(file: [u8]) -> Family {
     name = family.name_of(person)
     if people[..at].first_where(each => key(family.name_of(each)) == key(name)) is some(other) {
       fail FamilyError.same_name(
-        "{family.name_of(other)} (as {other.name()})",
-        "{name} (as {person.name()})",
+        "{family.name_of(other)} (as {other.part_key()})",
+        "{name} (as {person.part_key()})",
       )
     }
   }
@@ -150,7 +150,7 @@ fn Family.read_line(edit self, bytes: [u8], edit parts: Set<Text>) {
   role = unicode.trim(label).lower_ascii()
   if not parts.add(role) { fail Problem.given_twice }
 
-  match Person.from_name(role) {
+  match Person.from_part_key(role) {
     some(:aunt(sister)) => @aunts[sister] = read_aunt(rest)
     some(:guest(guest)) => @guests[guest] = read_guest(rest, guest)
     none if role == "nell" => @bride = read_name(rest)
@@ -175,8 +175,8 @@ fn read_aunt(text: Str) -> AuntNames {
 
 // Reads "little Sam, he, is nine", of which the title and the description may be left out.
 fn read_guest(text: Str, guest: Guest) -> Player {
-  (title, some(rest)) = text.cut(',') else fail Problem.no_pronoun
-  words = unicode.words(title)
+  (titled_name, some(rest)) = text.cut(',') else fail Problem.no_pronoun
+  words = unicode.words(titled_name)
   name = read_name(words.last() else fail Problem.bad_name)
   (pronoun, more) = rest.cut(',')
   pronouns = read_pronouns(pronoun) else fail Problem.no_pronoun
@@ -187,5 +187,5 @@ fn read_guest(text: Str, guest: Guest) -> Player {
   }
 
   if description.is_empty() { fail Problem.no_description }
-  Player { name, title: words.join(" "), pronouns, description }
+  Player { name, titled_name: words.join(" "), pronouns, description }
 }

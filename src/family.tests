@@ -9,24 +9,24 @@ test "a family file casts its parts, and leaves the rest as they are" {
     otto: Edith, she
     """)
   expect (family.bride, family.godmother) == ("Priya", "Hester")
-  expect Sister.all.map(sister => family.aunt(sister)) == ["Margaret", "Vivienne"]
+  expect Sister.all.map(sister => family.aunt_name(sister)) == ["Margaret", "Vivienne"]
   expect Sister.all.map(sister => family.pet_name(sister)) == ["Peggy", "Viv"]
-  expect family.cast_guests().map(guest => family.guest(guest)) == [
+  expect family.cast_guests().map(guest => family.player(guest)) == [
     Player {
       name: "Edith",
-      title: "Edith",
+      titled_name: "Edith",
       pronouns: :she,
       description: "has never reached the end of a sentence",
     },
     Player {
       name: "Sam",
-      title: "little Sam",
+      titled_name: "little Sam",
       pronouns: :he,
       description: "is nine, and misses nothing",
     },
     Player {
       name: "Émile",
-      title: "the Very Reverend Émile",
+      titled_name: "the Very Reverend Émile",
       pronouns: :he,
       description: "has left his hearing aid in the taxi",
     },
@@ -97,7 +97,7 @@ test "a name is free if it's only Nell's, Hester's, a pet name or that of someon
 }
 
 test "any file is read or refused" (start: Person, rest: List<u8>) {
-  _ = Family.parse(concat(["{start.name()}:", rest])) catch e { expect e.message() != "" }
+  _ = Family.parse(concat(["{start.part_key()}:", rest])) catch e { expect e.message() != "" }
 }
 
 test "the guest list is in the usual order, in a column that fits its longest name" {
@@ -141,7 +141,7 @@ test "a word after the comma is a guest's pronoun or an aunt's pet name, and nev
 test "an aunt can still be named He or She" {
   name = each("He", "She")
   family = Family.parse("augusta: {name}")
-  expect family.aunt(:augusta) == name and family.pet_name(:augusta) == name
+  expect family.aunt_name(:augusta) == name and family.pet_name(:augusta) == name
 }
 
 // One name for each way of filling two gaps, with the kinds of thing that fill them.

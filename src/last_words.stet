@@ -12,7 +12,7 @@ import ./stories { story }
 data LastWords { charge: Text, comeback: Text, confession: Text, truth: Text, sequel: Text }
 
 fn last_words(topic: Topic, family: Family) -> LastWords {
-  (augusta, vivienne) = (family.aunt(:augusta), family.aunt(:vivienne))
+  (augusta, vivienne) = (family.aunt_name(:augusta), family.aunt_name(:vivienne))
   (gussie, viv) = (family.pet_name(:augusta), family.pet_name(:vivienne))
   match topic {
     :jasmine => LastWords {
@@ -77,8 +77,8 @@ fn last_words(topic: Topic, family: Family) -> LastWords {
 pub fn tell_finale(edit pen: Pen, evening: Evening) {
   finale = evening.finale
   words = last_words(finale.topic, pen.family)
-  first = pen.family.aunt(evening.first.sister)
-  second = pen.family.aunt(evening.second.sister)
+  first = pen.family.aunt_name(evening.first.sister)
+  second = pen.family.aunt_name(evening.second.sister)
 
   if 0 < evening.exchanges.size < Course.all.size {
     pen.paragraph(

@@ -131,7 +131,7 @@ fn command_for(evening: Evening, family: Family, file_name: Str?) -> Text {
     command.add(" --family{if name.starts_with("-") { "=" } else { " " }}{shell.quote(name)}")
   }
 
-  "{command} {evening.seating.names(family)}"
+  "{command} {evening.seating.shell_arguments(family)}"
 }
 
 fn read_family(file: Path?) -> Family {

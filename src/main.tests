@@ -10,7 +10,7 @@ fn refusal(message: Str) -> CommandResult {
 test "a seating is taken from the command line, or risked" with scenarios {
   with_tool(() => {
     expect run_command("otto pip").stdout.contains("Augusta to Vivienne, sat\n\n    Uncle Otto")
-    expect run_command("--seed 4") == run_command("--seed 4 {Seating.risk(4).names()}")
+    expect run_command("--seed 4") == run_command("--seed 4 {Seating.risk(4).shell_arguments()}")
     expect run_command("--guests").stdout.lines().size == 12
   })
 }
@@ -40,7 +40,7 @@ test "the letter and the picture are of the evening that was asked for" (
   plan = any_seating(seed, count)
   evening = Evening.play(plan, seed)
   with_tool(() => {
-    command = "--seed {seed} {plan.names()}"
+    command = "--seed {seed} {plan.shell_arguments()}"
     expected = "{chronicle.letter(evening)}\n\nTo have this evening again:\nkindly {command}\n"
     expect run_command("{command} --picture table.svg") == CommandResult { stdout: expected }
     expect read_file("table.svg") == picture(evening)

@@ -28,7 +28,7 @@ pub fn manner(edit pen: Pen, look: Look) -> Text {
 
 // This is given only what reached her, like the aunt herself.
 pub fn reception(edit pen: Pen, listener: Sister, heard: Message, reaction: Reaction) -> Text {
-  name = pen.family.aunt(listener)
+  name = pen.family.aunt_name(listener)
   var sentences = match listener {
     :augusta => augusta_feels(edit pen, name, reaction.feeling, heard.subject())
     :vivienne => vivienne_feels(edit pen, name, reaction.feeling, heard.subject())

@@ -70,7 +70,8 @@ fn course_panel(exchange: Exchange, evening: Evening, family: Family) -> Panel {
 fn said_and_heard(delivery: Delivery, warmth_as_said: Int, family: Family, edit y: Int) -> Html {
   remark = delivery.journey.scene.remark
   heard = delivery.journey.delivered()
-  (sender, listener) = (family.aunt(delivery.sender), family.aunt(delivery.sender.other()))
+  (sender, listener) =
+    (family.aunt_name(delivery.sender), family.aunt_name(delivery.sender.other()))
   said = caption("{sender} said: “{remark.words()}”", warmth_as_said, edit y)
   arrived = caption("{listener} heard: “{heard.words()}”", delivery.reaction.warmth, edit y)
   y += 8

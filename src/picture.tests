@@ -131,7 +131,7 @@ data NameTag { person: Person, angle: F64, is_faded: Bool }
 
 fn name_tags(panel: [Element]) -> List<NameTag> {
   names_in(panel).map(each => NameTag {
-    person: Person.from_name(each.text) else panic("it's somebody's name"),
+    person: Person.from_part_key(each.text) else panic("it's somebody's name"),
     angle: each.angle(),
     is_faded: each.get("fill") != "#3b3229",
   })

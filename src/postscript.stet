@@ -36,11 +36,11 @@ fn credits(evening: Evening, family: Family) -> Text? {
 
   var sentences = List<Text>()
   if good >= worth_mentioning {
-    sentences.push("Send some cake to {family.guest(best).title}, who did the most good.")
+    sentences.push("Send some cake to {family.player(best).titled_name}, who did the most good.")
   }
 
   if harm <= -worth_mentioning {
-    sentences.push("{family.guest(worst).name} did the most harm, and can wait for a card.")
+    sentences.push("{family.player(worst).name} did the most harm, and can wait for a card.")
   }
 
   if sentences.is_empty() { none } else { sentences.join(" ") }
@@ -54,19 +54,19 @@ fn first_heard(aunt: Aunt, wanted: fn(Addition) -> Bool) -> Addition? {
 fn false_belief(evening: Evening, family: Family) -> Text? {
   is_feud = evening.finale.answer.outcome == :feud
   for aunt in [evening.second, evening.first] {
-    believer = family.aunt(aunt.sister)
-    sister = family.aunt(aunt.sister.other())
+    believer = family.aunt_name(aunt.sister)
+    sister = family.aunt_name(aunt.sister.other())
     if is_feud and first_heard(aunt, addition => addition is :rumor(_)) is some(rumor) {
       return """
         {believer} is still brooding over "{rumor.words()}". {sister} never said it. That was
-        {family.guest(:dolores).name}, and it is high time that somebody said so.
+        {family.player(:dolores).name}, and it is high time that somebody said so.
         """
     }
 
     if not is_feud and first_heard(aunt, addition => addition is :endearment(_)) is some(line) {
       return """
         {believer} has written "{line.words()}" on the back of her place card. {sister} never said
-        it. That was {family.guest(:felix).name}, and you are to take it to your grave.
+        it. That was {family.player(:felix).name}, and you are to take it to your grave.
         """
     }
   }

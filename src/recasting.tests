@@ -38,7 +38,7 @@ fn family_of(names: Map<Text, Text>, turned: [Guest] = []) -> Family {
   var file = "nell: Nell\nhester: Hester\naugusta: Augusta, Gussie\nvivienne: Vivienne, Viv\n"
   for guest in Guest.all {
     is_he = (guest is :ida | :dolores | :prudence | :juno) == turned.has(guest)
-    file.add("{guest.name}: {guest.title}, {if is_he { "he" } else { "she" }}\n")
+    file.add("{guest.name}: {guest.titled_name}, {if is_he { "he" } else { "she" }}\n")
   }
 
   Family.parse(reworded(file, names)) catch e { panic("{e.message()}") }

@@ -118,7 +118,7 @@ fn chair_of(name: Str, people: [Person], family: Family) -> Int {
 }
 
 // The seating as it's written on the command line.
-pub fn Seating.names(self, family: Family = usual) -> Text {
+pub fn Seating.shell_arguments(self, family: Family = usual) -> Text {
   @clockwise().map(person => shell.quote(family.typed_name(person))).join(" ")
 }
 

@@ -4,7 +4,7 @@ fn seat(names: Str) -> Seating { Seating.parse(names.words().map(name => Text(na
 
 test "the order may start at any chair" {
   seating = seat("pip Vivienne ida juno AUGUSTA otto")
-  expect seating.names() == "augusta otto pip vivienne ida juno"
+  expect seating.shell_arguments() == "augusta otto pip vivienne ida juno"
   expect seating.route(:window, :augusta) == [:otto, :pip]
   expect seating.route(:window, :vivienne) == [:pip, :otto]
   expect seating.route(:band, :vivienne) == [:ida, :juno]
@@ -12,7 +12,7 @@ test "the order may start at any chair" {
 }
 
 test "aunts who are left out face each other" {
-  expect seat("otto pip ida").names() == "augusta otto pip vivienne ida"
+  expect seat("otto pip ida").shell_arguments() == "augusta otto pip vivienne ida"
 }
 
 test "a seating that can't be laid is refused" {
@@ -35,8 +35,8 @@ test "everyone keeps the neighbors that they were given" (seed: Int, count: u8) 
 test "a risked seating has the three regulars, and reads back the same" (seed: Int) {
   seating = Seating.risk(seed)
   expect seating.clockwise().size == 10
-  expect ["otto", "lucian", "pip"].all(name => seating.names().contains(name))
-  expect seat(seating.names()) == seating
+  expect ["otto", "lucian", "pip"].all(name => seating.shell_arguments().contains(name))
+  expect seat(seating.shell_arguments()) == seating
 }
 
 test "a swap moves the two who are named, and nobody else" (seed: Int, count: GuestCount) {
@@ -53,7 +53,7 @@ test "a swap moves the two who are named, and nobody else" (seed: Int, count: Gu
       })
 
       start = moved.find(:aunt(:augusta)) else panic("she was seated")
-      expect seating.swapped(one.name(), other.name()).clockwise()
+      expect seating.swapped(one.part_key(), other.part_key()).clockwise()
         == moved[start..] + moved[..start]
     }
   }
@@ -65,7 +65,7 @@ test "a seating and a swap go by people's names, and not by their parts" {
   family = Family.parse(crossed)
   seating = Seating.parse(["augusta", "pip", "o'neil", "ZOË", "Otto"], family)
   expect seating == seat("augusta otto ida vivienne pip")
-  expect seating.names(family) == `augusta pip 'o'\''neil' zoë otto`
+  expect seating.shell_arguments(family) == `augusta pip 'o'\''neil' zoë otto`
   expect seating.swapped("otto", "O'NEIL", family) == seat("augusta otto pip vivienne ida")
 
   stranger = each("ida", "vivienne", "lucian", "juno", "zoe")
@@ -91,7 +91,7 @@ test "a risked seating has all of a family's guests, with the aunts facing" (see
 
 test "the seed can put a family's guests in any order" {
   family = Family.parse(crossed)
-  expect Set.of(List.filled_by(60, seed => Seating.risk(seed, family).names())).size == 6
+  expect Set.of(List.filled_by(60, seed => Seating.risk(seed, family).shell_arguments())).size == 6
 }
 
 test "a family with no guests of its own is risked as usual" (seed: Int) {

@@ -3,7 +3,7 @@ import ./family { Family }
 import ./history { Topic }
 
 pub fn story(topic: Topic, family: Family) -> Text {
-  (augusta, vivienne) = (family.aunt(:augusta), family.aunt(:vivienne))
+  (augusta, vivienne) = (family.aunt_name(:augusta), family.aunt_name(:vivienne))
   match topic {
     :jasmine => """
       {vivienne} carried the jasmine out of your grandmother's porch on the day of the funeral,

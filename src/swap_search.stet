@@ -21,7 +21,7 @@ fn chairs_alphabetically(seating: Seating) -> List<Int> {
   claim result.all_distinct(chair => chair)
 
   people = seating.clockwise()
-  List.filled_by(people.size, chair => chair).sorted_by(chair => people[chair].name())
+  List.filled_by(people.size, chair => chair).sorted_by(chair => people[chair].part_key())
 }
 
 // The chairs of the first two people who would have brought peace by changing places.

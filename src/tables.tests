@@ -19,7 +19,9 @@ pub fn swaps(seating: Seating) -> List<Seating> {
   people = seating.clockwise()
   var seatings = List<Seating>()
   for at, one in people {
-    for other in people[..at] { seatings.push(seating.swapped(one.name(), other.name())) }
+    for other in people[..at] {
+      seatings.push(seating.swapped(one.part_key(), other.part_key()))
+    }
   }
 
   seatings
