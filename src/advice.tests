@@ -8,7 +8,7 @@ import ./tables { GuestCount, any_seating }
 import ./tool { printed, with_tool }
 
 test "the bride's plan is excused just when an aunt is unbending" (seed: Int) {
-  evening = Evening.play(Seating.risk(seed), seed)
+  evening = Evening.play(Seating.risk(seed, usual), seed)
   advice = prospects(evening, usual)
   if [evening.second, evening.first].first_where(aunt => aunt.temper == :granite) is some(aunt) {
     expect advice.starts_with("Don't blame") and sisters_named(advice) == [aunt.sister]
@@ -33,7 +33,7 @@ test "the bride is only told to move people where that would change what's heard
   if advice.contains("changed places") or advice.contains("different order") {
     people = evening.seating.clockwise()
     expect people.any(one => people.any(other => {
-      swapped = Evening.play(evening.seating.swapped(one.part_key(), other.part_key()), seed)
+      swapped = Evening.play(evening.seating.swapped(one.part_key(), other.part_key(), usual), seed)
       (swapped.first.heard, swapped.second.heard) != (evening.first.heard, evening.second.heard)
     }))
   }
@@ -43,9 +43,11 @@ const none_would =
   "I have tried it on the back of my menu, and no two people changing places would have done it."
 
 test "the bride isn't sent looking for a swap that doesn't exist" {
-  expect prospects(Evening.play(Seating.parse(["otto", "lucian"]), 0), usual) == none_would
-  expect prospects(Evening.play(Seating.parse(["ida", "ambrose", "prudence", "juno"]), 1), usual)
-    == none_would
+  expect prospects(Evening.play(Seating.parse(["otto", "lucian"], usual), 0), usual) == none_would
+  expect prospects(
+    Evening.play(Seating.parse(["ida", "ambrose", "prudence", "juno"], usual), 1),
+    usual,
+  ) == none_would
 }
 
 // What Nell would find by trying every --swap herself, as in "Felix and Otto". A space sorts before
@@ -55,7 +57,7 @@ fn pairs_for_peace(seating: Seating, seed: Int) -> List<Text> {
   var pairs = List<Text>()
   for one in names {
     for other in names.filter(name => one < name) {
-      if Evening.play(seating.swapped(one, other), seed).finale.answer.outcome == :peace {
+      if Evening.play(seating.swapped(one, other, usual), seed).finale.answer.outcome == :peace {
         pairs.push("{one} and {other}")
       }
     }
@@ -111,14 +113,14 @@ test "at small tables she has all four answers to give, and gives the right one"
 }
 
 test "of several pairs, she goes by the first name and then by the second" {
-  seating = Seating.parse(["ambrose", "pip", "ida"])
+  seating = Seating.parse(["ambrose", "pip", "ida"], usual)
   expect pairs_for_peace(seating, 107)
     == ["Ambrose and Augusta", "Ambrose and Ida", "Ambrose and Vivienne", "Augusta and Ida"]
   expect checked_advice(seating, 107).ends_with("swapping Ambrose and Augusta.")
 }
 
 test "a family's bare names stand for the same two parts, in the same order" {
-  evening = Evening.play(Seating.parse(["ambrose", "pip", "ida"]), 107)
+  evening = Evening.play(Seating.parse(["ambrose", "pip", "ida"], usual), 107)
   family = Family.parse("augusta: Margaret, Peggy\nambrose: Dr. Zed, he\nida: Abe, he\npip: Bo, he")
   expect prospects(evening, family).ends_with("swapping Zed and Margaret.")
 }

@@ -1,6 +1,6 @@
 // The chronicler's sentence on what each guest did to a message. Every one names the guest.
 import ./cast { Guest }
-import ./family { Player }
+import ./family { Player, usual }
 import ./message { Addition }
 import ./pen { Pen }
 import ./relay { Change, Hop, Scene }
@@ -173,7 +173,7 @@ test "an aside names the guest who carried the message, and no other" (
   is_worse: Bool,
   seed: Int,
 ) {
-  var pen = Pen.new(seed)
+  var pen = Pen.new(seed, usual)
   for _ in 0..6 {
     sentence = aside(edit pen, relay.retell(carrier, heard, scene), scene, is_worse)
     expect Guest.all.filter(guest => sentence.contains(guest.first_name)) == [carrier]

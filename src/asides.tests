@@ -47,7 +47,7 @@ test "sparing a guest the blame changes no other word" (seed: Int, verdicts: Lis
   }
 
   hop = relay.carry(scene, [:ambrose, :prudence]).hops[each(0, 1)]
-  var fair = Pen.new(seed), harsh = Pen.new(seed)
+  var fair = Pen.new(seed, usual), harsh = Pen.new(seed, usual)
   for is_worse in verdicts {
     blame = aside(edit harsh, hop, scene, is_worse: true)
     spared = blame

@@ -3,7 +3,7 @@ import ./asides { aside }
 import ./aunt { Aunt }
 import ./cast { Guest, Sister }
 import ./evening { Delivery, Evening, Exchange }
-import ./family { Family, Player, usual }
+import ./family { Family, Player }
 import ./last_words { tell_finale }
 import ./manners { manner, reception }
 import ./menu { Course }
@@ -12,7 +12,7 @@ import ./postscript { add_postscripts }
 import ./seating { Seating, Side }
 import ./stories { story }
 
-pub fn letter(evening: Evening, family: Family = usual) -> Text uses nothing {
+pub fn letter(evening: Evening, family: Family) -> Text uses nothing {
   var pen = Pen.new(evening.seed, family)
   pen.paragraph("Dearest {family.bride},")
   greet(edit pen, evening)

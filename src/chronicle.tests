@@ -1,4 +1,5 @@
 import ./aunt { Reaction }
+import ./family { usual }
 import ./listening { effect }
 import ./message { Message }
 import ./reading { guests_named, paragraphs, phrasings, punctuation, sisters_named }
@@ -29,7 +30,7 @@ test "each version of a message is printed under the name of the guest who made 
   count: GuestCount,
 ) {
   evening = Evening.play(any_seating(seed, count), seed)
-  (_, courses) = letter(evening).cut_text("THE SOUP")
+  (_, courses) = letter(evening, usual).cut_text("THE SOUP")
   var printed = List<(Guest, Text)>(), named: Guest? = none
   for (indent, text) in indented(courses else "") {
     if indent == 8 {
@@ -53,7 +54,7 @@ test "each version of a message is printed under the name of the guest who made 
 }
 
 test "the letter is tidy" (seed: Int, count: GuestCount) {
-  page = letter(Evening.play(any_seating(seed, count), seed))
+  page = letter(Evening.play(any_seating(seed, count), seed), usual)
   expect page.lines().all(line => line.size <= pen.width and line == line.trim_end())
   expect page.bytes.is_ascii() and not page.contains("%")
   expect page.count("\"") % 2 == 0
@@ -96,7 +97,7 @@ fn chapter_on(course: Course, page: Str) -> Chapter {
 // Calls `check` with each message of an evening, and what the letter says about it.
 fn for_each_passage(seed: Int, count: GuestCount, check: fn(Exchange, Delivery, Passage)) {
   evening = Evening.play(any_seating(seed, count), seed)
-  page = letter(evening)
+  page = letter(evening, usual)
   for exchange in evening.exchanges {
     chapter = chapter_on(exchange.course, page)
     check(exchange, exchange.remark, chapter.remark)
@@ -152,7 +153,7 @@ test "the letter shows the listener reacting, to the words as they were delivere
 }
 
 test "an aunt is puzzled by what Ida heard, and not by what was said" {
-  page = letter(Evening.play(Seating.of([:guest(:ida)]), 8))
+  page = letter(Evening.play(Seating.of([:guest(:ida)]), 8), usual)
   soup = chapter_on(:soup, page).remark
   expect soup.sending.starts_with("Augusta") and soup.sending.contains("Mother's jasmine")
   expect soup.arrival.starts_with("Vivienne") and soup.arrival.contains("Mother's jazzman")
@@ -163,7 +164,7 @@ test "the letter says who left to dance, and who was still there for the next co
   count: GuestCount,
 ) {
   evening = Evening.play(any_seating(seed, count), seed)
-  page = letter(evening)
+  page = letter(evening, usual)
   for at, exchange in evening.exchanges {
     next_table = evening.exchanges.get(at + 1)?.seated else any_seating(seed, 0)
     staying = next_table.side(exchange.side)
@@ -185,7 +186,7 @@ test "the letter goes round the table, and then through the courses in order" (
   count: GuestCount,
 ) {
   evening = Evening.play(any_seating(seed, count), seed)
-  page = letter(evening)
+  page = letter(evening, usual)
   blocks = paragraphs(page)
   headings = blocks.filter(block => block.starts_with("THE "))
   expect headings
@@ -205,7 +206,7 @@ test "the letter goes round the table, and then through the courses in order" (
 }
 
 test "an aunt's entrance gives away an unbending mood, and no other" (seed: Int) {
-  aunt = Evening.play(Seating.risk(seed), seed).first
+  aunt = Evening.play(Seating.risk(seed, usual), seed).first
   told = entrance(aunt, usual)
   expect sisters_named(told) == [aunt.sister]
   expect (told.contains("wouldn't bend") or told.contains("Lady Macbeth"))
@@ -213,30 +214,30 @@ test "an aunt's entrance gives away an unbending mood, and no other" (seed: Int)
 }
 
 test "the letter ends with the finale, the signature and the postscripts" (seed: Int) {
-  evening = Evening.play(Seating.risk(seed), seed)
-  var notes = Pen.new(seed)
+  evening = Evening.play(Seating.risk(seed, usual), seed)
+  var notes = Pen.new(seed, usual)
   add_postscripts(edit notes, evening)
-  (_, coffee) = letter(evening).cut_text("THE COFFEE")
+  (_, coffee) = letter(evening, usual).cut_text("THE COFFEE")
   expect notes.page.starts_with("P.S. ")
   expect coffee is some(ending) and ending.ends_with("Hester\n\n{notes.page}")
 }
 
 test "an aunt who the letter says won't bend doesn't go on to make peace" {
-  evening = Evening.play(Seating.risk(71), 71)
-  told = paragraphs(letter(evening)).join(" ")
+  evening = Evening.play(Seating.risk(71, usual), 71)
+  told = paragraphs(letter(evening, usual)).join(" ")
   expect told.contains("whatever else she did tonight, she wouldn't bend")
   expect not told.contains("I don't care about the jasmine")
   expect evening.finale.answer.outcome != :peace
 }
 
 fn letter_about(seed: Int, names: [Text]) -> Text {
-  paragraphs(letter(Evening.play(Seating.parse(names), seed))).join(" ")
+  paragraphs(letter(Evening.play(Seating.parse(names, usual), seed), usual)).join(" ")
 }
 
 test "Augusta is shown to be stung when she was" {
-  evening = Evening.play(Seating.parse(["otto", "lucian"]), 2)
+  evening = Evening.play(Seating.parse(["otto", "lucian"], usual), 2)
   expect evening.exchanges[1].reply.reaction.feeling == :stung
-  expect chapter_on(:fish, letter(evening)).reply.arrival
+  expect chapter_on(:fish, letter(evening, usual)).reply.arrival
     == "Augusta breathed in through her nose for some time."
 }
 

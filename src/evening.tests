@@ -1,4 +1,5 @@
 import ./cast { Person }
+import ./family { usual }
 import ./finale { Answer, Outcome }
 import ./listening { untold_aunts }
 import ./tables { GuestCount, any_seating, swaps }
@@ -38,7 +39,7 @@ test "messages go by those who are still seated, until nobody is" (seed: Int, co
 }
 
 test "the chain at a table of eight shortens to one" (seed: Int) {
-  exchanges = Evening.play(Seating.risk(seed), seed).exchanges
+  exchanges = Evening.play(Seating.risk(seed, usual), seed).exchanges
   expect exchanges.map(exchange => exchange.remark.journey.hops.size) == [4, 4, 3, 2, 1]
 }
 
@@ -62,7 +63,7 @@ fn outcome(seating: Seating, seed: Int) -> Outcome {
 }
 
 test "a risked seating can end in every way, and each outcome comes one time in five or more" {
-  answers = List.filled_by(600, seed => Evening.play(Seating.risk(seed), seed).finale.answer)
+  answers = List.filled_by(600, seed => Evening.play(Seating.risk(seed, usual), seed).finale.answer)
   expect Answer.all.all(answer => answers.has(answer))
   for kind in Outcome.all {
     expect answers.count(answer => answer.outcome == kind) >= 120
@@ -92,7 +93,7 @@ test "any swap changes who carries the messages, unless it only mirrors the tabl
 test "nearly every swap changes what an aunt hears, and many change the outcome" {
   var total = 0, heard_anew = 0, ended_anew = 0
   for seed in 0..40 {
-    evening = Evening.play(Seating.risk(seed), seed)
+    evening = Evening.play(Seating.risk(seed, usual), seed)
     for swapped in swaps(evening.seating) {
       other = Evening.play(swapped, seed)
       total += 1

@@ -4,8 +4,8 @@ import ./seating { Seating }
 import ./tables { GuestCount, any_seating }
 
 test "the sister's own truth is told just when they make peace" (seed: Int) {
-  evening = Evening.play(Seating.risk(seed), seed)
-  var pen = Pen.new(seed)
+  evening = Evening.play(Seating.risk(seed, usual), seed)
+  var pen = Pen.new(seed, usual)
   tell_finale(edit pen, evening)
 
   told = pen.page.replace("\n", " ")
@@ -16,7 +16,7 @@ test "the sister's own truth is told just when they make peace" (seed: Int) {
 }
 
 fn told_finale(evening: Evening) -> Text {
-  var pen = Pen.new(0)
+  var pen = Pen.new(0, usual)
   tell_finale(edit pen, evening)
   paragraphs(pen.page).join(" ")
 }
@@ -24,7 +24,7 @@ fn told_finale(evening: Evening) -> Text {
 test "each ending is told as it happened, with each sister in her own part" {
   var endings = Set<Answer>()
   for seed in 0..600 {
-    evening = Evening.play(Seating.risk(seed), seed)
+    evening = Evening.play(Seating.risk(seed, usual), seed)
     told = told_finale(evening)
     (first, second) = (evening.first.sister.first_name, evening.second.sister.first_name)
     words = last_words(evening.finale.topic, usual)
@@ -160,7 +160,7 @@ test "the finale has the parts that its ending calls for, and none from another 
 }
 
 test "peace over the sailor ends with a drink to his wife" {
-  told = told_finale(Evening.play(Seating.parse(["pip", "felix"]), 102))
+  told = told_finale(Evening.play(Seating.parse(["pip", "felix"], usual), 102))
   expect told.contains("He was married, Viv.")
   expect told.ends_with("They were last seen drinking to his wife, poor woman.")
 }

@@ -10,7 +10,8 @@ fn refusal(message: Str) -> CommandResult {
 test "a seating is taken from the command line, or risked" with scenarios {
   with_tool(() => {
     expect run_command("otto pip").stdout.contains("Augusta to Vivienne, sat\n\n    Uncle Otto")
-    expect run_command("--seed 4") == run_command("--seed 4 {Seating.risk(4).shell_arguments()}")
+    expect run_command("--seed 4")
+      == run_command("--seed 4 {Seating.risk(4, usual).shell_arguments(usual)}")
     expect run_command("--guests").stdout.lines().size == 12
   })
 }
@@ -40,10 +41,11 @@ test "the letter and the picture are of the evening that was asked for" (
   plan = any_seating(seed, count)
   evening = Evening.play(plan, seed)
   with_tool(() => {
-    command = "--seed {seed} {plan.shell_arguments()}"
-    expected = "{chronicle.letter(evening)}\n\nTo have this evening again:\nkindly {command}\n"
+    command = "--seed {seed} {plan.shell_arguments(usual)}"
+    expected =
+      "{chronicle.letter(evening, usual)}\n\nTo have this evening again:\nkindly {command}\n"
     expect run_command("{command} --picture table.svg") == CommandResult { stdout: expected }
-    expect read_file("table.svg") == picture(evening)
+    expect read_file("table.svg") == picture(evening, usual)
   })
 }
 
@@ -125,7 +127,7 @@ const ours = """
 
 test "a family plays the same evening as its parts, under its own names" (seed: Int)
     with scenarios {
-  evening = Evening.play(Seating.parse(["augusta", "pip", "otto", "vivienne"]), seed)
+  evening = Evening.play(Seating.parse(["augusta", "pip", "otto", "vivienne"], usual), seed)
   letter = chronicle.letter(evening, Family.parse(ours))
   with_tool(() => {
     write_file("ours.txt", ours)
@@ -157,7 +159,7 @@ test "however a name is typed, all that's printed or drawn has the file's spelli
   (apostrophe, hyphen) = (each("'", "’"), each("-", "\u{2010}", "\u{2011}"))
   name = "D{apostrophe}Arcy{hyphen}Ng"
   file = "otto: {name}, he\npip: Sam, he"
-  evening = Evening.play(Seating.parse(["pip", "otto"]), 5)
+  evening = Evening.play(Seating.parse(["pip", "otto"], usual), 5)
   with_tool(() => {
     write_file("ours.txt", file)
     for typed in ["d'arcy-ng", "D’Arcy\u{2010}Ng", "D'ARCY\u{2011}NG"].map(shell.quote) {

@@ -12,9 +12,7 @@ pub type Pen {
   pub readonly page: Text = "",
 }
 
-pub fn Pen.new(seed: Int, family: Family = usual) -> Pen {
-  Pen { family, rng: random.stream(seed, 2) }
-}
+pub fn Pen.new(seed: Int, family: Family) -> Pen { Pen { family, rng: random.stream(seed, 2) } }
 
 // Picks one of the phrases that have been used least, and puts `blank` in place of its %.
 pub fn Pen.vary(edit self, phrases: [Str], blank: Str = "") -> Text {
@@ -61,7 +59,7 @@ expect listed(["Pip"]) == "Pip"
 expect listed(["Otto", "Pip", "Ida"]) == "Otto, Pip and Ida"
 
 test "no phrase comes again until all have been used" (seed: Int) {
-  var pen = Pen.new(seed)
+  var pen = Pen.new(seed, usual)
   for _ in 0..2 {
     round = List.filled_by(3, _ => pen.vary(["a %", "b %", "c %"], "!"))
     expect round.sorted() == ["a !", "b !", "c !"]
@@ -69,7 +67,7 @@ test "no phrase comes again until all have been used" (seed: Int) {
 }
 
 test "paragraphs are filled and kept apart" {
-  var pen = Pen.new(0)
+  var pen = Pen.new(0, usual)
   pen.paragraph("one\ntwo")
   pen.gap()
   pen.paragraph("word ".repeat(16))
@@ -77,7 +75,7 @@ test "paragraphs are filled and kept apart" {
 }
 
 test "lines are filled by characters, and not by bytes" {
-  var pen = Pen.new(0)
+  var pen = Pen.new(0, usual)
   pen.paragraph("Zoë ".repeat(20))
   expect pen.page == "{"Zoë ".repeat(18)}Zoë\nZoë\n"
 }

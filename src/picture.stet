@@ -2,7 +2,7 @@
 import markup
 import unicode/wrapping
 import ./evening { Delivery, Evening, Exchange }
-import ./family { Family, usual }
+import ./family { Family }
 import ./finale { Outcome }
 import ./seating { Seating }
 import ./sketch {
@@ -17,7 +17,7 @@ const caption_columns = 68.0
 // `depth` is how far the drawing reaches below the middle of its table.
 type Panel { drawing: Html, depth: Int }
 
-pub fn picture(evening: Evening, family: Family = usual) -> Text uses nothing {
+pub fn picture(evening: Evening, family: Family) -> Text uses nothing {
   var panels = evening.exchanges.map(exchange => course_panel(exchange, evening, family))
   panels.push(finale_panel(evening, family))
 

@@ -1,5 +1,6 @@
 import math { pi, tau }
 import ./cast { Person, Sister }
+import ./family { usual }
 import ./listening { effect }
 import ./tables { GuestCount, any_seating }
 
@@ -8,7 +9,7 @@ test "there's an arrow for each telling, and an empty chair for each dancer" (
   count: GuestCount,
 ) {
   evening = Evening.play(any_seating(seed, count), seed)
-  svg = picture(evening)
+  svg = picture(evening, usual)
   expect svg.count("class=\"arrow\"")
     == evening.deliveries().sum(sent => sent.journey.hops.size + 1)
   expect svg.count("class=\"empty\"")
@@ -25,7 +26,7 @@ fn Element.get(self, attribute: Str) -> Str {
 }
 
 // The elements of each panel, starting with its title.
-fn panels_of(evening: Evening, family: Family = usual) -> List<List<Element>> {
+fn panels_of(evening: Evening, family: Family) -> List<List<Element>> {
   var panels = List<List<Element>>()
   for piece in picture(evening, family).split('<') {
     (tag, some(text)) = piece.cut('>') else continue
@@ -56,7 +57,7 @@ test "a course is captioned with what each aunt said, and what her sister heard"
   count: GuestCount,
 ) {
   evening = Evening.play(any_seating(seed, count), seed)
-  panels = panels_of(evening)
+  panels = panels_of(evening, usual)
   expect panels.size == evening.exchanges.size + 1
   for at, exchange in evening.exchanges {
     var expected = List<(Text, Text)>()
@@ -78,7 +79,7 @@ test "a course is captioned with what each aunt said, and what her sister heard"
 test "the last panel gives the outcome that the evening had, and its subject" {
   var outcomes = Set<Outcome>()
   for seed in 0..20 {
-    evening = Evening.play(Seating.risk(seed), seed)
+    evening = Evening.play(Seating.risk(seed, usual), seed)
     outcome = evening.finale.answer.outcome
     (words, color) = match outcome {
       :peace => ("Peace.", "#2e7d4f")
@@ -86,7 +87,7 @@ test "the last panel gives the outcome that the evening had, and its subject" {
       :feud => ("The feud goes on.", "#b3261e")
     }
 
-    coffee = panels_of(evening)[evening.exchanges.size]
+    coffee = panels_of(evening, usual)[evening.exchanges.size]
     expect coffee[0].text == "THE COFFEE"
     expect coffee.filter(each => each.get("font-size") is "15" | "28").map(each => each.text)
       == ["With nobody left to ask, they spoke of {evening.finale.topic.subject}.", words]
@@ -148,7 +149,7 @@ test "everyone is drawn in their own place, and the chairs of those who have lef
 ) {
   evening = Evening.play(any_seating(seed, count), seed)
   var away = List<Person>()
-  for at, panel in panels_of(evening) {
+  for at, panel in panels_of(evening, usual) {
     tags = name_tags(panel)
     augusta = tags.first_where(tag => tag.person == :aunt(:augusta)) else panic("she's there")
     expect tags.sorted_by(tag => turn_between(augusta.angle, tag.angle)).map(tag => tag.person)
@@ -174,7 +175,7 @@ test "the arrows follow each message from mouth to ear, and pass nobody who's se
   count: GuestCount,
 ) {
   evening = Evening.play(any_seating(seed, count), seed)
-  panels = panels_of(evening)
+  panels = panels_of(evening, usual)
   for at, exchange in evening.exchanges {
     tags = name_tags(panels[at])
     var drawn = List<(Person, Person, Text)>(), radii = List<F64>()
@@ -233,7 +234,7 @@ test "an aunt's face shows how she took what reached her, and then how it ended"
 ) {
   evening = Evening.play(any_seating(seed, count), seed)
   parting = if evening.finale.answer.outcome == :feud { -1 } else { 1 }
-  for at, panel in panels_of(evening) {
+  for at, panel in panels_of(evening, usual) {
     faces = smiles(panel)
     for aunt in [evening.first, evening.second] {
       expected = if at < aunt.heard.size { aunt.reaction(at).warmth.sign() } else { parting }
@@ -261,7 +262,7 @@ fn feature_at(at: Int, panel: [Element]) -> Text? {
 
 // Checks that each aunt's features are drawn at her own name in every panel, and at nobody else's.
 fn check_portraits(evening: Evening) {
-  for panel in panels_of(evening) {
+  for panel in panels_of(evening, usual) {
     tags = name_tags(panel)
     var drawn = Map<Person, List<Text>>(), angle = 0.0
     for at, element in panel {
@@ -278,8 +279,8 @@ fn check_portraits(evening: Evening) {
 }
 
 test "the spectacles are at Augusta's name in all three panels, and the feather at Vivienne's" {
-  evening = Evening.play(Seating.parse(["pip", "felix"]), 102)
-  expect panels_of(evening).size == 3
+  evening = Evening.play(Seating.parse(["pip", "felix"], usual), 102)
+  expect panels_of(evening, usual).size == 3
   check_portraits(evening)
 }
 
@@ -289,8 +290,8 @@ test "each aunt is drawn as herself, wherever she sits" (seed: Int, count: Guest
 
 test "the panels follow in reading order, and none hides another" (seed: Int, count: GuestCount) {
   evening = Evening.play(any_seating(seed, count), seed)
-  panels = panels_of(evening)
-  lines = picture(evening).lines().filter(line => line.contains("letter-spacing"))
+  panels = panels_of(evening, usual)
+  lines = picture(evening, usual).lines().filter(line => line.contains("letter-spacing"))
   places = lines.map(line => numbers_in(line.cut('>').0))
   expect places.size == panels.size
   for at in 1..places.size {
@@ -308,11 +309,11 @@ test "the panels follow in reading order, and none hides another" (seed: Int, co
 }
 
 test "a message that stung isn't drawn in green for poetry that she didn't believe" {
-  evening = Evening.play(Seating.risk(10), 10)
+  evening = Evening.play(Seating.risk(10, usual), 10)
   roast = evening.exchanges[2].remark
   expect roast.reaction.doubts and roast.reaction.feeling == :stung
 
-  panel = panels_of(evening)[2]
+  panel = panels_of(evening, usual)[2]
   last_arrow = panel.filter(each => each.get("class") == "arrow")[roast.journey.hops.size]
   expect captions(panel)[1].1 == "#e08a5c" and last_arrow.get("stroke") == "#e08a5c"
 }
@@ -353,7 +354,7 @@ fn feather(panel: [Element]) -> Area {
 
 test "Vivienne's feather doesn't hide her name when she sits at the top" {
   seating = Seating.of([:aunt(:augusta), :aunt(:vivienne), :guest(:otto), :guest(:pip)])
-  soup = panels_of(Evening.play(seating, 1))[0]
+  soup = panels_of(Evening.play(seating, 1), usual)[0]
   name = soup.first_where(each => each.text == "Vivienne") else panic("she's named")
   expect not name.area().meets(feather(soup))
 }
@@ -385,7 +386,7 @@ test "every name is clear of the people, the title and the other names, at any t
   for guest in cast.Guest.all[..count] { people.push(:guest(guest)) }
   people.insert(each(1..=count + 1), :aunt(:vivienne))
 
-  panel = panels_of(Evening.play(Seating.of(people), 1))[0]
+  panel = panels_of(Evening.play(Seating.of(people), 1), usual)[0]
   names = names_in(panel).map(element => element.area())
   expect names.size == people.size
   for at, name in names {
@@ -406,7 +407,7 @@ test "a family's names are at their parts' chairs and in the captions" (
 
   evening = Evening.play(any_seating(seed, count), seed)
   panels = panels_of(evening, family)
-  for at, before in panels_of(evening) {
+  for at, before in panels_of(evening, usual) {
     expect names_in(panels[at]).map(tag => (tag.text, tag.angle(), Text(tag.get("fill"))))
       == names_in(before)
         .map(tag => (renamed.get(tag.text) else "O'{tag.text}", tag.angle(), Text(tag.get("fill"))))

@@ -18,7 +18,7 @@ test "a change that was undone earns nothing" {
 
 test "nobody is thanked or blamed who wasn't there" (seed: Int, count: GuestCount) {
   seating = any_seating(seed, count)
-  var pen = Pen.new(seed)
+  var pen = Pen.new(seed, usual)
   add_postscripts(edit pen, Evening.play(seating, seed))
   for guest in Guest.all {
     expect seating.clockwise().has(:guest(guest)) or not pen.page.contains(guest.first_name)
@@ -98,7 +98,7 @@ test "an aunt is only left believing what reached her, and its inventor is named
 }
 
 test "Felix isn't thanked for poetry that nobody believed" {
-  evening = Evening.play(Seating.risk(3), 3)
+  evening = Evening.play(Seating.risk(3, usual), 3)
   expect evening.deliveries().count(sent => sent.reaction.doubts) == 2
   expect not guests_named(credits(evening, usual) else "").has(:felix)
 }

@@ -1,5 +1,6 @@
 // Ways for other tests to read what the chronicler wrote.
 import ./cast { Guest, Sister }
+import ./family { usual }
 import ./pen { Pen }
 
 // The paragraphs of a page, each on one line.
@@ -22,7 +23,7 @@ pub fn sisters_named(text: Str) -> List<Sister> {
 
 // Every way that she has of putting one thing. A pen repeats no phrase until it has used them all.
 pub fn phrasings(write: fn(edit Pen) -> Text) -> List<Text> {
-  var pen = Pen.new(0), found = List<Text>()
+  var pen = Pen.new(0, usual), found = List<Text>()
   loop {
     phrase = write(edit pen)
     if found.has(phrase) { return found }

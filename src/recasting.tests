@@ -3,7 +3,7 @@ import random
 import ./cast { Guest }
 import ./chronicle { letter }
 import ./evening { Evening }
-import ./family { Family }
+import ./family { Family, usual }
 import ./finale { Answer }
 import ./history { Topic }
 import ./reading { paragraphs }
@@ -48,7 +48,7 @@ fn check_renamed(seed: Int, count: GuestCount) -> Evening {
   evening = Evening.play(any_seating(seed, count), seed)
   names = new_names(seed)
   page = letter(evening, family_of(names))
-  expect paragraphs(page) == paragraphs(reworded(letter(evening), names))
+  expect paragraphs(page) == paragraphs(reworded(letter(evening, usual), names))
   expect page.lines().all(line => line.char_count() <= 76)
   evening
 }
@@ -87,7 +87,7 @@ test "a guest's own pronouns follow whoever plays the part, and nobody else's ch
   var seen = Set<Text>()
   for seed in 0..60 {
     evening = Evening.play(any_seating(seed, 10), seed)
-    var expected = paragraphs(letter(evening)).join("\n")
+    var expected = paragraphs(letter(evening, usual)).join("\n")
     for (before, after) in pronoun_phrases(guest) {
       if expected.contains(before) { seen.add(before) }
       expected = expected.replace(before, after)
@@ -115,7 +115,9 @@ fn expect_introductions(description: Str, within: Str, at_end: Str) {
     ida: Cy, he, {description}
     juno: Di, she, {description}
     """)
-  told = paragraphs(letter(Evening.play(Seating.parse(["otto", "pip", "ida", "juno"]), 1), family))
+  told = paragraphs(
+    letter(Evening.play(Seating.parse(["otto", "pip", "ida", "juno"], usual), 1), family)
+  )
   expect told.has("Al, who {description}{within} Bo, who {description}{at_end}")
   expect told.has("Cy, who {description}{within} Di, who {description}{at_end}")
   expect family.guest_list().lines()[2..].all(line => line.ends_with(" {description}"))

@@ -1,7 +1,7 @@
 // Who sits where at the round table. The two aunts divide it into two sides.
 import random
 import ./cast { Guest, Person, Sister }
-import ./family { Family, usual }
+import ./family { Family }
 import ./shell
 
 // The window side is on Augusta's left, and the band's is on Vivienne's.
@@ -64,7 +64,7 @@ pub fn Seating.of(people: [Person]) -> Seating {
   }
 }
 
-pub fn Seating.parse(names: [Text], family: Family = usual) -> Seating {
+pub fn Seating.parse(names: [Text], family: Family) -> Seating {
   Seating.of(names.map(name => person_named(name, family)))
 }
 
@@ -72,7 +72,7 @@ pub fn Seating.parse(names: [Text], family: Family = usual) -> Seating {
 // others join them.
 const regulars: List<Guest> = [:otto, :lucian, :pip]
 
-pub fn Seating.risk(seed: Int, family: Family = usual) -> Seating uses nothing {
+pub fn Seating.risk(seed: Int, family: Family) -> Seating uses nothing {
   // A family's guests all come, and no others do. The aunts face each other as nearly as they can.
   claim if not family.cast_guests().is_empty() {
     every guest: Guest { result.seats(guest) == family.cast_guests().has(guest) }
@@ -100,7 +100,7 @@ pub fn Seating.clockwise(self) -> List<Person> {
   people
 }
 
-pub fn Seating.swapped(self, one_name: Str, other_name: Str, family: Family = usual) -> Seating {
+pub fn Seating.swapped(self, one_name: Str, other_name: Str, family: Family) -> Seating {
   people = @clockwise()
   @with_chairs_swapped(chair_of(one_name, people, family), chair_of(other_name, people, family))
 }
@@ -118,7 +118,7 @@ fn chair_of(name: Str, people: [Person], family: Family) -> Int {
 }
 
 // The seating as it's written on the command line.
-pub fn Seating.shell_arguments(self, family: Family = usual) -> Text {
+pub fn Seating.shell_arguments(self, family: Family) -> Text {
   @clockwise().map(person => shell.quote(family.typed_name(person))).join(" ")
 }
 

@@ -1,10 +1,11 @@
+import ./family { usual }
 import ./tables { GuestCount, any_seating }
 
-fn seat(names: Str) -> Seating { Seating.parse(names.words().map(name => Text(name))) }
+fn seat(names: Str) -> Seating { Seating.parse(names.words().map(name => Text(name)), usual) }
 
 test "the order may start at any chair" {
   seating = seat("pip Vivienne ida juno AUGUSTA otto")
-  expect seating.shell_arguments() == "augusta otto pip vivienne ida juno"
+  expect seating.shell_arguments(usual) == "augusta otto pip vivienne ida juno"
   expect seating.route(:window, :augusta) == [:otto, :pip]
   expect seating.route(:window, :vivienne) == [:pip, :otto]
   expect seating.route(:band, :vivienne) == [:ida, :juno]
@@ -12,7 +13,7 @@ test "the order may start at any chair" {
 }
 
 test "aunts who are left out face each other" {
-  expect seat("otto pip ida").shell_arguments() == "augusta otto pip vivienne ida"
+  expect seat("otto pip ida").shell_arguments(usual) == "augusta otto pip vivienne ida"
 }
 
 test "a seating that can't be laid is refused" {
@@ -33,10 +34,10 @@ test "everyone keeps the neighbors that they were given" (seed: Int, count: u8) 
 }
 
 test "a risked seating has the three regulars, and reads back the same" (seed: Int) {
-  seating = Seating.risk(seed)
+  seating = Seating.risk(seed, usual)
   expect seating.clockwise().size == 10
-  expect ["otto", "lucian", "pip"].all(name => seating.shell_arguments().contains(name))
-  expect seat(seating.shell_arguments()) == seating
+  expect ["otto", "lucian", "pip"].all(name => seating.shell_arguments(usual).contains(name))
+  expect seat(seating.shell_arguments(usual)) == seating
 }
 
 test "a swap moves the two who are named, and nobody else" (seed: Int, count: GuestCount) {
@@ -53,7 +54,7 @@ test "a swap moves the two who are named, and nobody else" (seed: Int, count: Gu
       })
 
       start = moved.find(:aunt(:augusta)) else panic("she was seated")
-      expect seating.swapped(one.part_key(), other.part_key()).clockwise()
+      expect seating.swapped(one.part_key(), other.part_key(), usual).clockwise()
         == moved[start..] + moved[..start]
     }
   }
@@ -91,9 +92,10 @@ test "a risked seating has all of a family's guests, with the aunts facing" (see
 
 test "the seed can put a family's guests in any order" {
   family = Family.parse(crossed)
-  expect Set.of(List.filled_by(60, seed => Seating.risk(seed, family).shell_arguments())).size == 6
+  expect Set.of(List.filled_by(60, seed => Seating.risk(seed, family).shell_arguments(usual))).size
+    == 6
 }
 
 test "a family with no guests of its own is risked as usual" (seed: Int) {
-  expect Seating.risk(seed, Family.parse("augusta: Jo\nnell: Ida")) == Seating.risk(seed)
+  expect Seating.risk(seed, Family.parse("augusta: Jo\nnell: Ida")) == Seating.risk(seed, usual)
 }

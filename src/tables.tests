@@ -1,6 +1,7 @@
 // Seatings for other tests to use.
 import random
 import ./cast { Guest, Person }
+import ./family { usual }
 import ./seating { Seating }
 
 pub type GuestCount = Int where 0 <= it <= 10
@@ -20,7 +21,7 @@ pub fn swaps(seating: Seating) -> List<Seating> {
   var seatings = List<Seating>()
   for at, one in people {
     for other in people[..at] {
-      seatings.push(seating.swapped(one.part_key(), other.part_key()))
+      seatings.push(seating.swapped(one.part_key(), other.part_key(), usual))
     }
   }
 
