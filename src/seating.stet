@@ -7,6 +7,14 @@ import ./shell
 // The window side is on Augusta's left, and the band's is on Vivienne's.
 pub type Side = window | band
 
+pub fn Side.other(self) -> Side {
+  if self == :window { :band } else { :window }
+}
+
+pub fn Side.place(self) -> Str {
+  if self == :window { "the window side" } else { "the band side" }
+}
+
 // Both sides are listed from Augusta's elbow to Vivienne's.
 pub type Seating { pub readonly window: List<Guest>, pub readonly band: List<Guest> }
   // Nobody has two chairs. So a guest who gives one up has left the table.
@@ -139,10 +147,6 @@ pub fn Seating.route(self, side: Side, sender: Sister) -> List<Guest> {
   if sender == :augusta { copy @side(side) } else { @side(side).reversed() }
 }
 
-pub fn Side.other(self) -> Side {
-  if self == :window { :band } else { :window }
-}
-
 pub fn Seating.guest_count(self) -> Int { @window.size + @band.size }
 
 pub spec fn Seating.seats(self, guest: Guest) -> Bool { @window.has(guest) or @band.has(guest) }
@@ -168,8 +172,4 @@ pub fn Seating.excuse(edit self, side: Side, at: Size) -> Guest {
     :window => @window.remove(at)
     :band => @band.remove(at)
   }
-}
-
-pub fn Side.place(self) -> Str {
-  if self == :window { "the window side" } else { "the band side" }
 }
