@@ -1,6 +1,6 @@
 // The chronicler's sentence on what each guest did to a message. Every one names the guest.
 import ./cast { Guest }
-import ./family { Player, usual }
+import ./family { Player }
 import ./message { Addition }
 import ./pen { Pen }
 import ./relay { Change, Hop, Scene }
@@ -162,20 +162,7 @@ fn idle(edit pen: Pen, player: Player, guest: Guest) -> Text {
       "{name} altered nothing. It agreed with {pronouns.their} notes.",
       "{name} repeated it as if under oath.",
     ])
-    else => "{name} passed it on as it was."
-  }
-}
-
-test "an aside names the guest who carried the message, and no other" (
-  carrier: Guest,
-  heard: message.Message,
-  scene: Scene,
-  is_worse: Bool,
-  seed: Int,
-) {
-  var pen = Pen.new(seed, usual)
-  for _ in 0..6 {
-    sentence = aside(edit pen, relay.retell(carrier, heard, scene), scene, is_worse)
-    expect Guest.all.filter(guest => sentence.contains(guest.first_name)) == [carrier]
+    :pip | :dolores | :felix | :ambrose | :juno | :barnaby =>
+      panic("relay.carry proves that these six always find something to change")
   }
 }

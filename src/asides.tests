@@ -1,5 +1,6 @@
+import ./family { usual }
 import ./history { Tone, Topic }
-import ./message { Remark }
+import ./message { Message, Remark }
 import ./reading { phrasings }
 
 // Everything that could be said about the last guest on this route, if it went badly.
@@ -10,6 +11,23 @@ fn asides_on(route: [Guest], topic: Topic = :piano, tone: Tone = :jab) -> List<T
 }
 
 fn tells(route: [Guest], sign: Str) -> Bool { asides_on(route).any(each => each.contains(sign)) }
+
+test "an aside names the guest who carried the message, and no other" (
+  carrier: Guest,
+  heard: Message,
+  scene: Scene,
+  is_worse: Bool,
+  seed: Int,
+) {
+  // To be handed their own work, these two would need a second chair, which is refused.
+  if (carrier, heard.gist) is (:ambrose, :pardon | :apology) | (:juno, :mumbled) { return }
+
+  var pen = Pen.new(seed, usual)
+  for _ in 0..6 {
+    sentence = aside(edit pen, relay.retell(carrier, heard, scene), scene, is_worse)
+    expect Guest.all.filter(guest => sentence.contains(guest.first_name)) == [carrier]
+  }
+}
 
 test "an aside says what the guest did this time" {
   expect tells([:pip, :otto], "as far as the part about how she looked")

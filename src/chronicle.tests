@@ -314,7 +314,6 @@ const denials: List<Text> = [
   "verbatim",
   "altered nothing",
   "as if under oath",
-  "passed it on as it was",
 ]
 
 // These would stretch a denial over the guest's other turns.
@@ -357,7 +356,5 @@ test "a change is denied just when there was none, and only of that turn" (
 
 test "at full tables her denials are all true, and the list of them has no strays" {
   found = List.filled_by(200, seed => checked_denials(seed, 10)).flat_map(each => copy each)
-
-  // This one is for the six guests who always find something to change.
-  expect denials.filter(denial => not found.has(denial)) == ["passed it on as it was"]
+  expect denials.filter(denial => not found.has(denial)) == []
 }

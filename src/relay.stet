@@ -153,6 +153,9 @@ pub fn Journey.after(self, count: Size) -> Message {
 
 pub fn Journey.delivered(self) -> Message { @after(@hops.size) }
 
+// The guests who can pass a message on as it was. asides.stet has no words for any other who did.
+spec fn may_be_idle(guest: Guest) -> Bool { guest is :otto | :lucian | :ida | :prudence }
+
 pub fn carry(scene: Scene, route: [Guest]) -> Journey {
   claim result.scene == scene and result.hops.size == route.size
   claim every at, hop in result.hops { hop.guest == route[at] }
@@ -167,7 +170,22 @@ pub fn carry(scene: Scene, route: [Guest]) -> Journey {
   claim result.delivered().topic == scene.remark.topic
   claim route.has(:ida) or result.delivered().is_misheard == scene.remark.is_misheard
 
+  // So long as nobody has two chairs, most guests always find something to change.
+  claim if route.all_distinct(guest => guest) {
+    every hop in result.hops { hop.change is not none or may_be_idle(hop.guest) }
+  }
+
   var journey = Journey { scene, hops: [] }
-  for guest in route { journey.hops.push(retell(guest, journey.delivered(), scene)) }
+  for at, guest in route {
+    // Ambrose and Juno have nothing to change only in their own work.
+    invariant if journey.delivered().gist is :pardon | :apology { route[..at].has(:ambrose) }
+    invariant if journey.delivered().gist == :mumbled { route[..at].has(:juno) }
+    invariant if route.all_distinct(each => each) {
+      every hop in journey.hops { hop.change is not none or may_be_idle(hop.guest) }
+    }
+
+    journey.hops.push(retell(guest, journey.delivered(), scene))
+  }
+
   journey
 }
