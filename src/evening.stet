@@ -5,6 +5,7 @@ import random
 import ./aunt { Aunt, Reaction, only_heard }
 import ./cast { Guest, Sister }
 import ./finale { Finale }
+import ./luck { Stream }
 import ./menu { Course }
 import ./relay { Journey, Scene }
 import ./seating { Seating, Side }
@@ -66,6 +67,20 @@ fn send(scene: Scene, route: [Guest], edit listener: Aunt) -> Delivery {
   Delivery { sender: listener.sister.other(), journey, reaction: listener.last_reaction() }
 }
 
+// How many more times this side can be used, counting the course that has just ended. The two sides
+// take turns, unless the other is empty.
+fn turns_left(seated: Seating, side: Side, courses_left: Size) -> Int {
+  is_only_side = seated.side(side.other()).is_empty()
+  later_turns = if is_only_side { courses_left } else { courses_left / 2 }
+  1 + later_turns
+}
+
+// An equal share of a side's guests leaves at each turn, and always at least one.
+fn dancer_count(guest_count: Size, turns: Int) -> Int {
+  nearest_share = (guest_count + turns / 2) / turns
+  max(1, nearest_share)
+}
+
 // Those who have just carried two messages are the ones who escape. They go at a rate that empties
 // their side the last time that it's needed. The band picks chairs, whoever is in them.
 fn dance(
@@ -81,9 +96,7 @@ fn dance(
   claim if courses_left == 0 { seated.side(side).is_empty() }
   claim if courses_left == 1 { seated.window.is_empty() or seated.band.is_empty() }
 
-  is_only_side = seated.side(side.other()).is_empty()
-  turns = 1 + if is_only_side { courses_left } else { courses_left / 2 }
-  count = max(1, (seated.side(side).size + turns / 2) / turns)
+  count = dancer_count(seated.side(side).size, turns_left(seated, side, courses_left))
   var dancers = List<Guest>()
   for gone in 0..count {
     invariant dancers.size == gone and seated.side(side).size == (old seated).side(side).size - gone
@@ -107,11 +120,24 @@ fn arrive(seed: Int) -> Arrival {
   claim result.second.sister == result.first.sister.other()
   claim result.first.heard.is_empty() and result.second.heard.is_empty()
 
-  var rng = random.stream(seed, 1)
+  var rng = Stream.evening.rng(seed)
   opener = Sister.all[rng.below(2)]
   first = Aunt.new(opener, edit rng)
   second = Aunt.new(opener.other(), edit rng)
   Arrival { first, second, rng }
+}
+
+// A whim picks a rumor or an endearment, by counting round the list of them. The evening's first is
+// drawn from this many, which is enough to make each about as likely as another.
+const first_whim_count = 1000
+
+data Whims { remark: Size, reply: Size }
+
+// Each message has the whim after the last one's, so that two in a row never get the same rumor or
+// endearment. A course has two messages.
+fn whims_during(course: Course, first_whim: Size) -> Whims {
+  earlier_messages = 2 * Int(course)
+  Whims { remark: first_whim + earlier_messages, reply: first_whim + earlier_messages + 1 }
 }
 
 pub fn Evening.play(seating: Seating, seed: Int) -> Evening uses nothing {
@@ -122,7 +148,7 @@ pub fn Evening.play(seating: Seating, seed: Int) -> Evening uses nothing {
 
   arrival = arrive(seed)
   var first = arrival.first, second = arrival.second, rng = copy arrival.rng
-  first_whim = rng.below(1000)
+  first_whim = rng.below(first_whim_count)
 
   var seated = seating, exchanges = List<Exchange>()
   for number, course in Course.all {
@@ -145,11 +171,11 @@ pub fn Evening.play(seating: Seating, seed: Int) -> Evening uses nothing {
     invariant every at, past in exchanges { is_played_by(past, at, first, second) }
 
     if seated.guest_count() == 0 { break }
-    whim = first_whim + 2 * number
+    whims = whims_during(course, first_whim)
     var exchange = if number % 2 == 0 {
-      converse(edit first, edit second, seated, course, whim)
+      converse(edit first, edit second, seated, course, whims)
     } else {
-      converse(edit second, edit first, seated, course, whim)
+      converse(edit second, edit first, seated, course, whims)
     }
 
     exchange.dancers = dance(edit seated, exchange.side, Course.all.size - 1 - number, edit rng)
@@ -166,7 +192,7 @@ fn converse(
   edit listener: Aunt,
   seated: Seating,
   course: Course,
-  whim: Size,
+  whims: Whims,
 ) -> Exchange {
   proved require listener.sister == speaker.sister.other() and seated.guest_count() > 0
   claim result.seated == seated and result.remark.sender == speaker.sister and is_routed(result)
@@ -181,8 +207,10 @@ fn converse(
   side = seated.side_for(speaker.sister)
   outward = seated.route(side, speaker.sister)
   homeward = seated.route(side, listener.sister)
-  remark = send(Scene { remark: speaker.open(), course, whim }, outward, edit listener)
-  reply = send(Scene { remark: listener.reply(), course, whim: whim + 1 }, homeward, edit speaker)
+  remark =
+    send(Scene { remark: speaker.open(), course, whim: whims.remark }, outward, edit listener)
+  reply =
+    send(Scene { remark: listener.reply(), course, whim: whims.reply }, homeward, edit speaker)
   Exchange { course, seated, side, remark, reply, dancers: [] }
 }
 

@@ -2,6 +2,7 @@
 import random
 import unicode/wrapping
 import ./family { Family, usual }
+import ./luck { Stream }
 
 pub const width = 76
 
@@ -12,7 +13,7 @@ pub type Pen {
   pub readonly page: Text = "",
 }
 
-pub fn Pen.new(seed: Int, family: Family) -> Pen { Pen { family, rng: random.stream(seed, 2) } }
+pub fn Pen.new(seed: Int, family: Family) -> Pen { Pen { family, rng: Stream.phrasing.rng(seed) } }
 
 // Picks one of the phrases that have been used least, and puts `blank` in place of its %.
 pub fn Pen.vary(edit self, phrases: [Str], blank: Str = "") -> Text {

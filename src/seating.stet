@@ -1,7 +1,7 @@
 // Who sits where at the round table. The two aunts divide it into two sides.
-import random
 import ./cast { Guest, Person, Sister }
 import ./family { Family }
+import ./luck { Stream }
 import ./shell
 
 // The window side is on Augusta's left, and the band's is on Vivienne's.
@@ -88,7 +88,7 @@ pub fn Seating.risk(seed: Int, family: Family) -> Seating uses nothing {
 
   claim 0 <= result.window.size - result.band.size <= 1
 
-  var rng = random.new(seed)
+  var rng = Stream.seating.rng(seed)
   var guests = family.cast_guests()
   if guests.is_empty() {
     guests = regulars + rng.sample(Guest.all.filter(guest => not regulars.has(guest)), 5)

@@ -1,3 +1,4 @@
+import random
 import ./family { usual }
 import ./tables { GuestCount, any_seating }
 
