@@ -6,13 +6,27 @@ import ./family { Family }
 import ./finale { Outcome }
 import ./seating { Seating }
 import ./sketch {
-  above_names, arrows, aunt_face, color_of, direct_line, extra_width, table_and_guests,
+  above_names, arrows, aunt_face, color_of, direct_line, extra_width, smile_of, table_and_guests,
 }
 
 const usual_panel_width = 480
 const panel_top = 205  // from a panel's top edge to the middle of its table
 const top_margin = 120
+
+// Places in a panel are measured from the middle of its table, and y grows downwards. A line of
+// text is placed by its baseline. The usual names reach about 160 above and below the middle.
+const usual_title_y = -180.0  // above the names, unless a long one pushes it higher
+const first_caption_y = 186   // below the names, even a long one that has moved out
+const subject_y = 200         // The last panel has these two lines in place of captions.
+const verdict_y = 244
+const finale_depth = verdict_y + 26  // leaves a margin under its large letters
+
+// A caption of this many characters is about twice as wide as its bar is from the middle, so a full
+// one looks centered.
 const caption_columns = 68.0
+const caption_bar_x = -206
+const caption_text_x = caption_bar_x + 11
+const caption_line_height = 16
 
 // `depth` is how far the drawing reaches below the middle of its table.
 type Panel { drawing: Html, depth: Int }
@@ -39,14 +53,14 @@ pub fn picture(evening: Evening, family: Family) -> Text uses nothing {
     <svg xmlns="http://www.w3.org/2000/svg" viewBox="0 0 {width} {height}" width="{width}" height="{height}" font-family="Georgia, 'Times New Roman', serif" fill="#3b3229">
     <rect width="{width}" height="{height}" fill="#faf5ea"/>
     <text x="{width / 2}" y="58" text-anchor="middle" font-size="36" font-style="italic">Kindly Tell My Sister</text>
-    <text x="{width / 2}" y="90" text-anchor="middle" font-size="15">Table Nine from above. Each remark takes the outer arrows, and its reply the inner. <tspan fill="{color_of(-3)}">Red stings</tspan> and <tspan fill="{color_of(4)}">green soothes.</tspan></text>
+    <text x="{width / 2}" y="90" text-anchor="middle" font-size="15">Table Nine from above. Each remark takes the outer arrows, and its reply the inner. <tspan fill="{sketch.red}">Red stings</tspan> and <tspan fill="{sketch.green}">green soothes.</tspan></text>
     {placed}</svg>
     """
   sheet.xml() + "\n"
 }
 
 fn title(text: Str, seating: Seating, family: Family) -> Html {
-  y = min(-180.0, above_names(seating, family))
+  y = min(usual_title_y, above_names(seating, family))
   "<text y='{y}' text-anchor='middle' font-size='18' letter-spacing='3'>{text.upper_ascii()}</text>"
 }
 
@@ -56,10 +70,13 @@ fn course_panel(exchange: Exchange, evening: Evening, family: Family) -> Panel {
     title("The {exchange.course.name}", seating, family),
     table_and_guests(seating, exchange.seated.clockwise(), family),
   ]
-  var y = 186
-  for (delivery, radius) in [(exchange.remark, 90.0), (exchange.reply, 70.0)] {
+  var y = first_caption_y
+  for (delivery, radius) in [
+    (exchange.remark, sketch.remark_radius),
+    (exchange.reply, sketch.reply_radius),
+  ] {
     warmths = evening.warmths_along(delivery)
-    parts.push(aunt_face(delivery.sender.other(), delivery.reaction.warmth, seating))
+    parts.push(aunt_face(delivery.sender.other(), smile_of(delivery.reaction.warmth), seating))
     parts.push(arrows(delivery, warmths, exchange.side, seating, radius))
     parts.push(said_and_heard(delivery, warmths[0], family, edit y))
   }
@@ -82,33 +99,34 @@ fn said_and_heard(delivery: Delivery, warmth_as_said: Int, family: Family, edit 
 fn caption(text: Str, warmth: Int, edit y: Int) -> Html {
   rows = wrapping.at_spaces(text, caption_columns, part => F64(part.char_count()))
   var parts: List<Html> = [
-    "<rect x='-206' y='{y - 12}' width='4' height='{rows.size * 16}' fill='{color_of(warmth)}'/>",
+    "<rect x='{caption_bar_x}' y='{y - 12}' width='4' height='{rows.size * caption_line_height}' fill='{color_of(warmth)}'/>",
   ]
 
   for row in rows {
-    parts.push("<text x='-195' y='{y}' font-size='13'>{row}</text>")
-    y += 16
+    parts.push("<text x='{caption_text_x}' y='{y}' font-size='13'>{row}</text>")
+    y += caption_line_height
   }
 
   y += 4
   "{parts}"
 }
 
-table verdict(outcome: Outcome) -> (Str, Int) {
-  :peace => ("Peace.", 4)
-  :truce => ("A truce.", 1)
-  :feud  => ("The feud goes on.", -4)
+// The words under the last panel, the color of the line between the sisters, and their smile.
+table verdict(outcome: Outcome) -> (Str, Str, Int) {
+  :peace => ("Peace.", sketch.green, sketch.broad_smile)
+  :truce => ("A truce.", sketch.grey, sketch.faint_smile)
+  :feud  => ("The feud goes on.", sketch.red, sketch.deep_frown)
 }
 
 fn finale_panel(evening: Evening, family: Family) -> Panel {
   seating = evening.seating
-  (words, warmth) = verdict(evening.finale.answer.outcome)
+  (words, color, smile) = verdict(evening.finale.answer.outcome)
   drawing: Html = """
     {title("The coffee", seating, family)}{table_and_guests(seating, [:aunt(:augusta), :aunt(:vivienne)], family)}
-    {direct_line(seating, color_of(warmth))}
-    {aunt_face(:augusta, warmth, seating)}{aunt_face(:vivienne, warmth, seating)}
-    <text y="200" text-anchor="middle" font-size="15">With nobody left to ask, they spoke of {evening.finale.topic.subject}.</text>
-    <text y="244" text-anchor="middle" font-size="28" font-style="italic">{words}</text>
+    {direct_line(seating, color)}
+    {aunt_face(:augusta, smile, seating)}{aunt_face(:vivienne, smile, seating)}
+    <text y="{subject_y}" text-anchor="middle" font-size="15">With nobody left to ask, they spoke of {evening.finale.topic.subject}.</text>
+    <text y="{verdict_y}" text-anchor="middle" font-size="28" font-style="italic">{words}</text>
     """
-  Panel { drawing, depth: 270 }
+  Panel { drawing, depth: finale_depth }
 }

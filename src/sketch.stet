@@ -13,6 +13,10 @@ const chair_radius = 124.0
 const aunt_radius = 126.0
 const name_radius = 150.0
 
+// The arrows lie on the cloth, far enough from its edge and from each other for their heads.
+pub const remark_radius = table_radius - 14.0
+pub const reply_radius = remark_radius - 20.0
+
 const feather_height = 36.0  // from the middle of Vivienne's face
 
 const usual_name_width = 87  // the widest of the usual names, which every panel has room for
@@ -33,13 +37,26 @@ fn chair_of(person: Person, circle: [Person]) -> Int {
   circle.find(person) else panic("only those who were seated are drawn")
 }
 
+pub const red = "#b3261e"
+const orange = "#e08a5c"
+pub const grey = "#a9a294"
+const pale_green = "#7fae7a"
+pub const green = "#2e7d4f"
+
 pub table color_of(warmth: Int) -> Str {
-  ..=-3   => "#b3261e"
-  -2..=-1 => "#e08a5c"
-  0..=1   => "#a9a294"
-  2..=3   => "#7fae7a"
-  else    => "#2e7d4f"
+  ..=-3   => red
+  -2..=-1 => orange
+  0..=1   => grey
+  2..=3   => pale_green
+  else    => green
 }
+
+// A smile is how far the curve of a mouth is pulled down in the middle. Below zero, it's a frown.
+pub const faint_smile = 2
+pub const broad_smile = 8  // as much as her face has room for
+pub const deep_frown = -broad_smile
+
+pub fn smile_of(warmth: Int) -> Int { (warmth * faint_smile).clamp(deep_frown, broad_smile) }
 
 // The table, with a chair for everyone in `seating`. Those who aren't `present` have left theirs.
 pub fn table_and_guests(seating: Seating, present: [Person], family: Family) -> Html {
@@ -140,11 +157,10 @@ pub fn above_names(seating: Seating, family: Family) -> F64 {
   (highest.y() - name_height).round()
 }
 
-// An aunt in her chair. Her mouth turns up or down with `warmth`.
-pub fn aunt_face(sister: Sister, warmth: Int, seating: Seating) -> Html {
+// An aunt in her chair.
+pub fn aunt_face(sister: Sister, smile: Int, seating: Seating) -> Html {
   circle = seating.clockwise()
   place = polar(angle_of(chair_of(:aunt(sister), circle), circle.size), aunt_radius)
-  smile = warmth.clamp(-4, 4) * 2
   dress: Html = match sister {
     :augusta => """
       <circle cy="-22" r="7" fill="#9b9ba3"/><path d="M-18 -3a18 18 0 0 1 36 0q-18 -15 -36 0" fill="#9b9ba3"/>
