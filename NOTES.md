@@ -47,9 +47,8 @@
   peace, she says so only after a truce with two guests or more and no unbending aunt.
 - She writes a pair in alphabetical order, with no title or pet name. Of several pairs, she goes by
   the first name, and then by the second.
-- The postscript thanks and blames guests by how the aunts would have taken the same remarks without
-  them. The picture colors each version of a message by how its listener would take it. So an
-  endearment that she doesn't believe counts for nothing in either.
+- The picture colors each version of a message by how its listener would take it. An endearment that
+  she doesn't believe counts for nothing there, or in Hester's thanks and blame.
 - A change is worse if the listener would take it less warmly, by any amount, than the version that
   the guest was handed. If it isn't, Ambrose "pronounced absolution" where he would have "made it very
   much worse", and Prudence's reading back goes without "more's the pity".
@@ -58,8 +57,7 @@
 - Only a description's very last character counts as its own stop, so `says "no."` still gets one.
 - Long names widen the picture's panels, and are never shrunk or cut.
 - The last line writes a file whose name begins with a dash as `--family=-x`, so that it runs.
-  A line break in the name is kept, inside the quotes. The command reads the file afresh, so a family
-  that came through a pipe has to be piped in again.
+  A line break in the name is kept, inside the quotes.
 
 ### The family file
 - A name's letters may carry accents and vowel signs. Each hyphen or apostrophe has a letter on both
