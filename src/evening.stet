@@ -166,6 +166,8 @@ pub fn Evening.play(seating: Seating, seed: Int) -> Evening uses nothing {
 
     invariant every at in 1..number { leaves(exchanges[at - 1], exchanges[at].seated) }
     invariant every at, past in exchanges { is_during(past, at) and is_routed(past) }
+
+    // The aunts are as they arrived, apart from the one message that each has heard in each course.
     invariant first.after(0) == arrive(seed).first and second.after(0) == arrive(seed).second
     invariant first.heard.size == number and second.heard.size == number
     invariant every at, past in exchanges { is_played_by(past, at, first, second) }
