@@ -38,8 +38,8 @@ Names go clockwise round the table. If you leave the aunts out, they face each o
 decides their moods, their grievances and which chairs empty first, so keep it the same to compare
 two seatings. The last line of the output is the command that repeats that evening.
 
-`--out` saves the letter, or the list from `--guests`, in place of printing it. `--picture` also draws
-the table at each course, with the path of every message. There's no picture of a list.
+`--out` saves the letter, or the list from `--guests`, in place of printing it. `--picture` also
+draws the table at each course, with the path of every message. There's no picture of a list.
 
 ## Taking Hester's advice
 After a truce or a feud, the last postscript names two people who should change places, if any swap
@@ -117,7 +117,8 @@ calls them by yours. Put a name with an apostrophe in quotes, as in `--swap "O'N
   her.
 - A messenger leaves after each exchange, and the sisters speak for themselves only when all have
   left.
-- Two seatings give the messages different carriers, unless they're the same or mirror images.
+- On the same seed, two seatings give the messages different carriers, unless they're the same or
+  mirror images.
 - No seating brings peace if either aunt is unbending, and a table with no guests ends in a truce.
 - After a truce or a feud, Hester picks two chairs whose swap brings peace, unless there are none.
 - If a family casts guests, just they and the aunts are invited, and a risked seating has them all.
